@@ -1,0 +1,105 @@
+// Finds the patterns that ordinary variation seldom makes. They are Nelson's rules 1 to 3.
+
+pub data Limits { lower: F64, center: F64, upper: F64 }
+pub data Point { value: F64, limits: Limits }
+
+pub table Pattern | min_points: Int | title: Str {
+  high_outlier    | 1               | "high outlier"
+  low_outlier     | 1               | "low outlier"
+  shift_up        | 9               | "sustained shift up"
+  shift_down      | 9               | "sustained shift down"
+  climb           | 6               | "steady climb"
+  fall            | 6               | "steady fall"
+}
+
+// The points at the positions `start..end` make the pattern.
+pub data Run { pattern: Pattern, start: Int, end: Int }
+
+// A chart has a slot for each sample. It's empty if there's nothing to plot, as for the deviation
+// of a single reading.
+pub data Slot { point: Point?, follows_change: Bool }
+
+// Whether the slot may be in a run of this pattern, whatever its neighbors are.
+fn Pattern.admits(self, slot: Slot) -> Bool {
+  point = slot.point else return false
+  match self {
+    :high_outlier => point.value > point.limits.upper
+    :low_outlier => point.value < point.limits.lower
+    :shift_up => point.value > point.limits.center
+    :shift_down => point.value < point.limits.center
+    :climb | :fall => true
+  }
+}
+
+// Whether a run that has reached `previous` goes on to `next`.
+fn Pattern.continues(self, previous: Slot, next: Slot) -> Bool {
+  if next.follows_change { return false }
+  (some(from), some(to)) = (previous.point, next.point) else return false
+  match self {
+    :high_outlier | :low_outlier => false
+    :shift_up | :shift_down => @admits(previous) and @admits(next)
+    :climb => to.value > from.value
+    :fall => to.value < from.value
+  }
+}
+
+// The run is long enough, all of it makes the pattern, and it can't be extended at either end.
+pub spec fn is_whole_run(slots: [Slot], run: Run) -> Bool {
+  Run { pattern, start, end } = run
+  0 <= start
+    and start + pattern.min_points <= end <= slots.size
+    and (every i in start..end { pattern.admits(slots[i]) })
+    and (every i in start + 1..end { pattern.continues(slots[i - 1], slots[i]) })
+    and (start == 0 or not pattern.continues(slots[start - 1], slots[start]))
+    and (end == slots.size or not pattern.continues(slots[end - 1], slots[end]))
+}
+
+pub fn find_runs(slots: [Slot], pattern: Pattern) -> List<Run> {
+  // No false alarm, none missed, and none twice.
+  claim every run in result { run.pattern == pattern and is_whole_run(slots, run) }
+  claim every run: Run {
+    if run.pattern == pattern and is_whole_run(slots, run) { result.has(run) }
+  }
+
+  claim every i in 1..result.size { result[i - 1].end <= result[i].start }
+
+  var runs = List<Run>(), start = 0
+  for at, slot in slots {
+    // `start..at` is the run in progress, and `runs` has those that ended before it.
+    invariant 0 <= start <= at and (at < slots.size or start == at)
+    invariant if 0 < start < slots.size { not pattern.continues(slots[start - 1], slots[start]) }
+    invariant every i in start + 1..at + 1 { pattern.continues(slots[i - 1], slots[i]) }
+    invariant every i in start..at { pattern.admits(slots[i]) }
+    invariant every run in runs { run.pattern == pattern and is_whole_run(slots, run) }
+    invariant every run: Run {
+      if run.pattern == pattern and is_whole_run(slots, run) and run.end <= at { runs.has(run) }
+    }
+
+    end = at + 1
+    if end < slots.size and pattern.continues(slot, slots[end]) { continue }
+    if pattern.admits(slot) and end - start >= pattern.min_points {
+      runs.push(Run { pattern, start, end })
+    }
+
+    start = end
+  }
+
+  runs
+}
+
+// What each name promises a supervisor, in words that don't lean on `admits` or `continues`.
+pub proof fn a_run_is_what_its_name_says(slots: [Slot], run: Run, at: Int) {
+  require is_whole_run(slots, run), run.start <= at < run.end
+
+  claim at == run.start or not slots[at].follows_change
+  claim slots[at].point is some(point) and match run.pattern {
+    :high_outlier => run.end - run.start == 1 and point.value > point.limits.upper
+    :low_outlier => run.end - run.start == 1 and point.value < point.limits.lower
+    :shift_up => run.end - run.start >= 9 and point.value > point.limits.center
+    :shift_down => run.end - run.start >= 9 and point.value < point.limits.center
+    :climb => run.end - run.start >= 6
+      and (at == run.start or (slots[at - 1].point is some(last) and point.value > last.value))
+    :fall => run.end - run.start >= 6
+      and (at == run.start or (slots[at - 1].point is some(last) and point.value < last.value))
+  }
+}
