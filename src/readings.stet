@@ -1,0 +1,99 @@
+// Reads the CSV file of measurements or counts.
+import csv
+import json
+import ./times { Time }
+
+// A file's kind is the name of the column that has its numbers.
+pub table Kind | column: Str {
+  measurements | "value"
+  defectives   | "defective"  // units that failed, out of those inspected
+  defects      | "defects"    // flaws, of which one unit may have many
+}
+
+pub data Reading {
+  line: Int,
+  time: Time,
+  value: F64,  // the measurement or the count
+  units: F64,  // how much was inspected, which is 1 for a measurement
+}
+
+pub data Dataset { kind: Kind, readings: List<Reading> }
+
+// These ranges keep every total, rate and limit finite, and every count exact.
+const max_magnitude = 1e100
+const min_amount = 1e-100
+const max_count = 1e15
+
+table Number  | description: Str {
+  measurement | "a number from -1e100 to 1e100"
+  count       | "a whole number from 0 to 1e15"
+  unit_count  | "a whole number from 1 to 1e15"
+  amount      | "a positive number from 1e-100 to 1e100"
+}
+
+fn Number.allows(self, number: F64) -> Bool {
+  is_whole = number == number.floor()
+  match self {
+    :measurement => number.abs() <= max_magnitude
+    :count => is_whole and 0.0 <= number <= max_count
+    :unit_count => is_whole and 1.0 <= number <= max_count
+    :amount => min_amount <= number <= max_magnitude
+  }
+}
+
+pub type BadData =
+  | not_utf8
+  | missing_column(Text)
+  | unclear_kind
+  | bad_cell(line: Int, column: Text, found: Text, expected: Text)
+  | too_many_defective(line: Int)
+
+pub BadData is Shown {
+  fn text(self) -> Text {
+    match self {
+      :not_utf8 => "the file isn't UTF-8 text"
+      :missing_column(name) => "the header has no column named {name}"
+      :unclear_kind => "the header needs exactly one of the columns value, defective and defects"
+      :bad_cell(line, column, found, expected) =>
+        "line {line}: {column} must be {expected}, not {json.encode(found)}"
+      :too_many_defective(line) => "line {line}: more units are defective than were inspected"
+    }
+  }
+}
+
+fn cell(row: csv.Reader, column: Str) -> Str {
+  (row.get(column) else fail BadData.missing_column(column)).trim()
+}
+
+fn number_in(row: csv.Reader, column: Str, expected: Number) -> F64 {
+  text = cell(row, column)
+  if text.to_float() is some(number) and expected.allows(number) { return number }
+  fail BadData.bad_cell(row.line, column, text, expected.description)
+}
+
+fn parse_row(row: csv.Reader, kind: Kind) -> Reading {
+  written = cell(row, "time")
+  time = Time.read(written)
+    else fail BadData.bad_cell(row.line, "time", written, "written like 2027-01-04 08:30")
+
+  value = number_in(row, kind.column, if kind is :measurements { :measurement } else { :count })
+  units = match kind {
+    :defectives => number_in(row, "inspected", :unit_count)
+    :defects if row.names.has("inspected") => number_in(row, "inspected", :amount)
+    :defects | :measurements => 1.0
+  }
+
+  if kind is :defectives and value > units { fail BadData.too_many_defective(row.line) }
+  Reading { line: row.line, time, value, units }
+}
+
+pub fn parse(bytes: [u8]) -> Dataset {
+  var rows = csv.named_reader(bytes.utf8() else fail BadData.not_utf8, ',')
+  rows.rename_columns(name => name.trim().lower_ascii())
+  if not rows.names.has("time") { fail BadData.missing_column("time") }
+  [kind] = Kind.all.filter(known => rows.names.has(known.column)) else fail BadData.unclear_kind
+
+  var readings = List<Reading>()
+  while rows.next() { readings.push(parse_row(rows, kind)) }
+  Dataset { kind, readings }
+}

@@ -1,0 +1,59 @@
+// What the file holds, or why it's refused.
+fn outcome(file: [u8]) -> Text {
+  dataset = parse(file) catch e { return "{e}" }
+  rows = dataset.readings.map(row => "{row.line} {row.time} {row.value}/{row.units}")
+  "{dataset.kind.name}: {rows.join(", ")}"
+}
+
+test "the columns say what kind of data a file has" {
+  expect outcome("time,value\n2027-01-04,-1.5\n") == "measurements: 2 2027-01-04 -1.5/1"
+  expect outcome("time,defective,inspected\n2027-01-04,50,50") == "defectives: 2 2027-01-04 50/50"
+  expect outcome("time,defects\n2027-01-04,0\n") == "defects: 2 2027-01-04 0/1"
+  expect outcome("time,defects,inspected\n2027-01-04,7,2.5\n") == "defects: 2 2027-01-04 7/2.5"
+}
+
+test "a spreadsheet's export is read, and its lines keep their numbers" {
+  export = "Note, Value ,TIME\r\n\"two\r\nlines\", 5 ,2027-01-04\r\n\r\n,6, 2027-01-05\r\n"
+  expect outcome(concat([[0xef, 0xbb, 0xbf], export]))
+    == "measurements: 2 2027-01-04 5/1, 5 2027-01-05 6/1"
+}
+
+test "a header that leaves any doubt is refused" {
+  expect outcome(each("", "value\n")) == "the header has no column named time"
+  expect outcome(each("time,weight\n", "time,value,defects\n"))
+    == "the header needs exactly one of the columns value, defective and defects"
+  expect outcome("time,defective\n2027-01-04,1\n") == "the header has no column named inspected"
+}
+
+test "a bad cell is refused with its line" {
+  expect outcome("time,value\nnoon,1\n")
+    == `line 2: time must be written like 2027-01-04 08:30, not "noon"`
+  expect outcome("time,defective,inspected\n2027-01-04,6,5\n")
+    == "line 2: more units are defective than were inspected"
+  expect outcome([0xff]) == "the file isn't UTF-8 text"
+}
+
+test "a measurement is a finite number" {
+  value = each("", "n/a", "nan", "inf", "-1e101")
+  expect outcome("time,value\n2027-01-04,{value}\n")
+    == "line 2: value must be a number from -1e100 to 1e100, not \"{value}\""
+}
+
+test "a count is a whole number" {
+  count = each("-1", "1.5", "1e16")
+  expect outcome("time,defects\n2027-01-04,{count}\n")
+    == "line 2: defects must be a whole number from 0 to 1e15, not \"{count}\""
+}
+
+test "something has to be inspected" {
+  file = "time,{each("defective", "defects")},inspected\n2027-01-04,0,{each(0, -1)}\n"
+  expect outcome(file).starts_with("line 2: inspected must be")
+}
+
+test "a damaged file is refused, or gives only possible readings" (position: u16, new_byte: u8?) {
+  var file = copy "time,defective,inspected\n\"2027-01-04T08:30+01:00\",3,50\n".bytes
+  at = Int(position) % file.size
+  if new_byte is some(byte) { file[at] = byte } else { file.truncate(at) }
+  dataset = parse(file) catch _ { return }
+  expect dataset.readings.all(row => 0.0 <= row.value <= row.units and row.units >= 1.0)
+}
