@@ -1,4 +1,24 @@
+import ./readings { Reading }
 import ./times { Period, Time }
 
 pub fn time_of(text: Str) -> Time { Time.read(text) else panic("a test's time is valid") }
 pub fn period_of(text: Str) -> Period { Period.read(text) else panic("a test's period is valid") }
+
+// A time on the tests' day, so many minutes after midnight.
+pub fn minute(minutes: Int) -> Time {
+  time_of("2027-01-04T{(minutes / 60).zero_pad(2)}:{(minutes % 60).zero_pad(2)}")
+}
+
+pub fn first_minutes(count: Int) -> Period { Period { first: minute(0), last: minute(count - 1) } }
+
+// Group n is measured at minute n. Lines are numbered from 2, as below a header.
+pub fn measured(groups: [List<F64>]) -> List<Reading> {
+  var readings = List<Reading>()
+  for at, values in groups {
+    for value in values {
+      readings.push(Reading { line: readings.size + 2, time: minute(at), value, units: 1.0 })
+    }
+  }
+
+  readings
+}

@@ -1,0 +1,43 @@
+// Groups readings into samples, each of which becomes a point on the chart.
+import ./readings { Reading }
+import ./times { Time }
+
+// The readings that were taken at one time.
+pub data Sample { time: Time, readings: List<Reading> }
+
+// How many units were measured or inspected.
+pub fn Sample.units(self) -> F64 { @readings.sum(reading => reading.units) }
+
+pub spec fn is_timeline(samples: [Sample]) -> Bool {
+  (every i in 0..samples.size {
+    every j in 0..i { samples[j].time.moment < samples[i].time.moment }
+  })
+    and every sample in samples {
+      every reading in sample.readings { reading.time.moment == sample.time.moment }
+    }
+}
+
+pub fn group(readings: [Reading]) -> List<Sample> {
+  claim is_timeline(result)
+  claim result.size <= readings.size
+
+  in_order = readings.sorted_by(reading => reading.time.moment)
+  var samples = List<Sample>()
+  for reading in in_order {
+    if edit samples.last() is some(last) and last.time.moment == reading.time.moment {
+      last.readings.push(reading)
+    } else {
+      samples.push(Sample { time: reading.time, readings: [reading] })
+    }
+  }
+
+  samples
+}
+
+// Whether the process changed between the sample before `at` and this one. A sample that's taken at
+// the very time of a change belongs to the new process.
+pub fn follows_change(samples: [Sample], at: Int, changes: [Time]) -> Bool {
+  at > 0 and changes.any(change => {
+    samples[at - 1].time.moment < change.moment <= samples[at].time.moment
+  })
+}
