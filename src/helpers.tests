@@ -22,3 +22,16 @@ pub fn measured(groups: [List<F64>]) -> List<Reading> {
 
   readings
 }
+
+// Sample n, a count and the units inspected, is taken at minute n.
+pub fn counted(samples: [(Int, Int)]) -> List<Reading> {
+  List.filled_by(samples.size, at => {
+    (count, units) = samples[at]
+    Reading { line: at + 2, time: minute(at), value: F64(count), units: F64(units) }
+  })
+}
+
+// Twenty samples, which is just enough for a baseline.
+pub fn alternating<T: Copy>(first: T, second: T) -> List<T> {
+  List.filled_by(20, at => if at % 2 == 0 { first } else { second })
+}
