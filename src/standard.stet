@@ -1,0 +1,109 @@
+// The standard that a baseline sets: a chart, its center and its three-sigma limits.
+import math { pi }
+import ./baseline { Baseline }
+import ./charts { Chart, Measure }
+import ./measures
+import ./patterns { Limits }
+import ./readings { Kind }
+import ./samples { Sample }
+import ./stats { Stats }
+import ./times { Time }
+
+// Only `Standard.fit` makes one, and nothing can change it afterward.
+pub type Standard {
+  pub readonly chart: Chart,
+  pub readonly center: F64,
+  sigma: F64,                   // the standard deviation of the level of a sample of one unit
+  pub readonly per: F64 = 1.0,  // a count is plotted as so many in this number of units
+}
+
+pub data NoVariation {}
+
+pub NoVariation is Shown {
+  fn text(self) -> Text { "the baseline shows no variation to set limits from" }
+}
+
+pub fn Standard.fit(kind: Kind, baseline: Baseline, changes: [Time]) -> Standard {
+  chart = charts.choose(kind, baseline)
+  samples = baseline.samples
+  standard = match chart {
+    :individuals => fit_measurements(chart, samples, sigmas_between(samples, changes))
+    :means => fit_measurements(chart, samples, sigmas_within(samples))
+    :np | :c => fit_counts(chart, samples, per: samples[0].units())
+    :p => fit_counts(chart, samples, per: 100.0)
+    :u => fit_counts(chart, samples, per: 1.0)
+  }
+
+  // With no width between the limits, any variation at all would be called trouble.
+  if standard.sigma == 0.0 { fail NoVariation {} }
+  standard
+}
+
+fn fit_measurements(chart: Chart, samples: [Sample], sigmas: [F64]) -> Standard {
+  if sigmas.is_empty() { fail NoVariation {} }
+  center = stats.mean(samples.flat_map(measures.values_in))
+  Standard { chart, center, sigma: stats.mean(sigmas) }
+}
+
+// Defective units are taken to be binomial, and defects to be Poisson.
+fn fit_counts(chart: Chart, samples: [Sample], per: F64) -> Standard {
+  center = Stats.rates([samples.flat_map(measures.tallies_in)], per)[0]
+  variance = if chart is :np | :p { center * (per - center) } else { center * per }
+  Standard { chart, center, sigma: variance.sqrt(), per }
+}
+
+// Sigma is estimated over short spans, since a drift would inflate the whole baseline's deviation.
+fn sigmas_between(samples: [Sample], changes: [Time]) -> List<F64> {
+  measures.moving_ranges(samples, changes).filter_map(range => range.map(size => size / d2))
+}
+
+fn sigmas_within(samples: [Sample]) -> List<F64> {
+  var sigmas = List<F64>()
+  for at, deviation in measures.deviations(samples) {
+    if deviation is some(size) { sigmas.push(size / c4(samples[at].units())) }
+  }
+
+  sigmas
+}
+
+// The mean and the standard deviation of the range of two normal readings, in sigmas.
+const d2 = 2.0 / pi.sqrt()
+const d3 = (2.0 - d2 * d2).sqrt()
+
+// The mean of the sample deviation of n normal readings, in sigmas.
+fn c4(n: F64) -> F64 {
+  // For a large n, the two logarithms below would cancel each other's digits.
+  if n > 1000.0 { return 1.0 - 1.0 / (4.0 * n) - 7.0 / (32.0 * n * n) }
+  (2.0 / (n - 1.0)).sqrt() * ((n / 2.0).ln_gamma() - ((n - 1.0) / 2.0).ln_gamma()).exp()
+}
+
+// The limits for a sample of this size. They can't depend on its values, which aren't passed.
+pub fn Standard.limits(self, measure: Measure, units: F64) -> Limits uses nothing {
+  match measure {
+    :level => @level_limits(units)
+    :moving_range => never_negative(three_sigma(d2 * @sigma, d3 * @sigma))
+    :deviation => {
+      bias = c4(units)
+      never_negative(three_sigma(bias * @sigma, (1.0 - bias * bias).sqrt() * @sigma))
+    }
+  }
+}
+
+fn Standard.level_limits(self, units: F64) -> Limits {
+  for_size = three_sigma(@center, @sigma / units.sqrt())
+  match @chart {
+    :individuals => three_sigma(@center, @sigma)
+    :means => for_size
+    :c | :u => never_negative(for_size)
+    :np | :p => Limits { ..never_negative(for_size), upper: min(for_size.upper, @per) }
+  }
+}
+
+fn three_sigma(center: F64, sigma: F64) -> Limits {
+  // A count can be exactly on a limit, and rounding mustn't turn it into an outlier.
+  rounding = 4.0 * F64.epsilon() * (center.abs() + 3.0 * sigma)
+  reach = 3.0 * sigma + rounding
+  Limits { lower: center - reach, center, upper: center + reach }
+}
+
+fn never_negative(limits: Limits) -> Limits { Limits { ..limits, lower: max(limits.lower, 0.0) } }
