@@ -1,5 +1,5 @@
 // The numbers that a chart can plot. Each function gives one for every sample.
-import ./samples { Sample, follows_change }
+import ./samples { Sample, follows_change, has_change_before }
 import ./stats { Stats, Tally }
 import ./times { Time }
 
@@ -20,7 +20,7 @@ pub fn rates(samples: [Sample], per: F64) -> List<F64> { Stats.rates(samples.map
 pub fn moving_ranges(samples: [Sample], changes: [Time]) -> List<F64?> {
   claim result.size == samples.size
   claim every at, range in result {
-    (range is none) == (at == 0 or follows_change(samples, at, changes))
+    (range is none) == (at == 0 or has_change_before(samples, at, changes))
   }
 
   levels = means(samples)

@@ -36,7 +36,17 @@ pub fn group(readings: [Reading]) -> List<Sample> {
 
 // Whether the process changed between the sample before `at` and this one. A sample that's taken at
 // the very time of a change belongs to the new process.
+pub spec fn has_change_before(samples: [Sample], at: Int, changes: [Time]) -> Bool {
+  0 < at < samples.size and any change in changes {
+    samples[at - 1].time.moment < change.moment <= samples[at].time.moment
+  }
+}
+
 pub fn follows_change(samples: [Sample], at: Int, changes: [Time]) -> Bool {
+  require 0 <= at < samples.size
+
+  claim result == has_change_before(samples, at, changes)
+
   at > 0 and changes.any(change => {
     samples[at - 1].time.moment < change.moment <= samples[at].time.moment
   })

@@ -1,0 +1,135 @@
+// Plots one measure of every sample against the standard, and raises its warnings.
+import ./charts { Measure }
+import ./measures
+import ./patterns { Pattern, Point, Run, Slot, find_runs, is_whole_run }
+import ./readings { Reading }
+import ./samples { Sample, follows_change, has_change_before, is_timeline }
+import ./standard { Standard }
+import ./times { Time }
+
+pub data Warning { run: Run, readings: List<Reading> }
+
+pub type Panel {
+  pub readonly measure: Measure,
+  pub readonly slots: List<Slot>,
+  pub readonly warnings: List<Warning>,
+}
+
+pub fn Panel.new(
+  standard: Standard,
+  measure: Measure,
+  samples: [Sample],
+  changes: [Time],
+) -> Panel {
+  proved require is_timeline(samples)
+
+  // There's a warning for every whole run, and for nothing else.
+  claim every warning in result.warnings { is_whole_run(result.slots, warning.run) }
+  claim every run: Run {
+    if is_watched(measure, run.pattern) and is_whole_run(result.slots, run) {
+      any warning in result.warnings { warning.run == run }
+    }
+  }
+
+  // It has the readings behind the run's points, and no others.
+  claim every warning in result.warnings {
+    first = if measure is :moving_range { warning.run.start - 1 } else { warning.run.start }
+    identical(warning.readings, samples[first..warning.run.end].flat_map(sample => sample.readings))
+  }
+
+  // No warning has readings from both sides of a process change.
+  claim every warning in result.warnings {
+    every change in changes { is_on_one_side(warning.readings, change) }
+  }
+
+  slots = plot(standard, measure, samples, changes)
+  warnings = watched_runs(measure, slots).map(run => {
+    first = first_sample(measure, run)
+    proof stays_on_one_side(samples, first, run.end, changes)
+    Warning { run, readings: samples[first..run.end].flat_map(sample => sample.readings) }
+  })
+
+  Panel { measure, slots, warnings }
+}
+
+fn plot(standard: Standard, measure: Measure, samples: [Sample], changes: [Time]) -> List<Slot> {
+  claim result.size == samples.size
+  claim every at, slot in result {
+    slot.follows_change == has_change_before(samples, at, changes)
+  }
+
+  claim every at, slot in result {
+    if measure is :moving_range and (at == 0 or slot.follows_change) { slot.point is none }
+  }
+
+  // A point's limits come from the standard and its sample's size alone.
+  claim every at, slot in result {
+    if slot.point is some(point) {
+      identical(point.limits, standard.limits(measure, samples[at].units()))
+    }
+  }
+
+  values = match measure {
+    :level if standard.chart is :individuals | :means => measures.means(samples).map(x => some(x))
+    :level => measures.rates(samples, standard.per).map(x => some(x))
+    :moving_range => measures.moving_ranges(samples, changes)
+    :deviation => measures.deviations(samples)
+  }
+
+  List.filled_by(samples.size, at => {
+    units = samples[at].units()
+    point = values[at].map(value => Point { value, limits: standard.limits(measure, units) })
+    Slot { point, follows_change: follows_change(samples, at, changes) }
+  })
+}
+
+// A spread is skewed, and neighboring moving ranges share a reading, so ordinary variation would
+// make too many shifts and climbs there.
+table is_watched(measure: Measure, pattern: Pattern) -> Bool {
+  :level | _                             => true
+  _      | :high_outlier or :low_outlier => true
+  _      | _                             => false
+}
+
+fn watched_runs(measure: Measure, slots: [Slot]) -> List<Run> {
+  claim every run in result { is_whole_run(slots, run) }
+  claim every run: Run {
+    if is_watched(measure, run.pattern) and is_whole_run(slots, run) { result.has(run) }
+  }
+
+  var runs = List<Run>()
+  for pattern in Pattern.all {
+    if is_watched(measure, pattern) { runs.append(find_runs(slots, pattern)) }
+  }
+
+  runs
+}
+
+// A moving range is made of its own sample and the one before.
+fn first_sample(measure: Measure, run: Run) -> Int {
+  if measure is :moving_range { run.start - 1 } else { run.start }
+}
+
+spec fn is_on_one_side(readings: [Reading], change: Time) -> Bool {
+  (every reading in readings { reading.time.moment < change.moment })
+    or every reading in readings { reading.time.moment >= change.moment }
+}
+
+// If no change falls between two neighbors, none falls anywhere among the samples' readings.
+proof fn stays_on_one_side(samples: [Sample], start: Int, end: Int, changes: [Time]) {
+  require is_timeline(samples), 0 <= start < end <= samples.size
+  require every at in start + 1..end { not has_change_before(samples, at, changes) }
+  decreases end - start
+
+  claim every change in changes {
+    every at in start..end {
+      (samples[at].time.moment < change.moment) == (samples[start].time.moment < change.moment)
+    }
+  }
+
+  claim every change in changes {
+    is_on_one_side(samples[start..end].flat_map(sample => sample.readings), change)
+  }
+
+  if end - start > 1 { stays_on_one_side(samples, start, end - 1, changes) }
+}
