@@ -17,7 +17,7 @@ pub TooFewSamples is Shown {
   }
 }
 
-fn samples_during(readings: [Reading], period: Period) -> List<Sample> {
+pub fn samples_during(readings: [Reading], period: Period) -> List<Sample> {
   group(readings.filter(reading => period.has(reading.time)))
 }
 
@@ -33,6 +33,11 @@ pub fn Baseline.select(readings: [Reading], period: Period) -> Baseline {
   samples = samples_during(readings, period)
   if samples.size < min_samples { fail TooFewSamples { found: samples.size } }
   Baseline { samples }
+}
+
+// The median size of its samples.
+pub fn Baseline.usual_units(self) -> F64 {
+  @samples.map(sample => sample.units()).sorted()[@samples.size / 2]
 }
 
 // Wherever later readings are put in the file, the baseline stays as it was.
