@@ -1,7 +1,7 @@
 // The readings from the period when things ran well, which are all that limits are set from.
 import ./readings { Reading }
 import ./samples { Sample, group }
-import ./times { Period }
+import ./times { Period, Time }
 
 const min_samples = 20
 
@@ -34,6 +34,9 @@ pub fn Baseline.select(readings: [Reading], period: Period) -> Baseline {
   if samples.size < min_samples { fail TooFewSamples { found: samples.size } }
   Baseline { samples }
 }
+
+pub fn Baseline.first_time(self) -> read Time { @samples[0].time }
+pub fn Baseline.last_time(self) -> read Time { @samples[@samples.size - 1].time }
 
 // The median size of its samples.
 pub fn Baseline.usual_units(self) -> F64 {

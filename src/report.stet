@@ -2,6 +2,7 @@
 import unicode
 import ./analysis { Analysis }
 import ./charts { Measure }
+import ./drawing
 import ./panels { Panel, Warning }
 import ./patterns { Run }
 import ./readings { Kind, Reading }
@@ -23,12 +24,14 @@ pub fn write(analysis: Analysis) -> Text {
     text.add(
       if analysis.standard.chart is :individuals { "\n" } else { " for a sample of {units}\n" }
     )
+    text.add(drawing.draw(analysis, panel, scale))
     for warning in panel.warnings {
       description = describe(analysis, panel, warning, scale)
       entries.push(Entry { start: warning.run.start, text: "{name}: {description}" })
     }
   }
 
+  text.add("\n{drawing.legend}\n")
   entries.sort_by(entry => entry.start)
   text.add(
     "\n{if entries.is_empty() { "No warnings" } else { entries.size.with_noun("warning") }}\n"
@@ -42,7 +45,7 @@ fn heading(analysis: Analysis) -> Text {
   reading_count = samples.sum(sample => sample.readings.size)
   var text = "{analysis.standard.chart.title}\n"
   text.add("Baseline: {reading_count.with_noun("reading")} in {samples.size.with_noun("sample")}, ")
-  text.add("from {samples[0].time} to {samples[samples.size - 1].time}\n")
+  text.add("from {analysis.baseline.first_time()} to {analysis.baseline.last_time()}\n")
   for change in analysis.changes.sorted_by(time => time.moment) {
     text.add("Process change: {change}\n")
   }

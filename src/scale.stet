@@ -2,10 +2,24 @@
 // it.
 import ./patterns { Limits }
 
-pub type Scale { reach: F64 }  // from the center to the farther limit
+pub const width = 41
+const center_column = 20
+const reach_columns = 12
+
+pub type Scale {
+  center: F64,
+  reach: F64,  // from the center to the farther limit
+}
 
 pub fn Scale.new(limits: Limits) -> Scale {
-  Scale { reach: max(limits.upper - limits.center, limits.center - limits.lower) }
+  Limits { lower, center, upper } = limits
+  Scale { center, reach: max(upper - center, center - lower) }
+}
+
+// A value that's off the chart gets -1 or `width`.
+pub fn Scale.column(self, value: F64) -> Int {
+  offset = ((value - @center) / @reach * F64(reach_columns)).round()
+  (F64(center_column) + offset).to_int_clamped(-1, width)
 }
 
 // Rounds to the place of the reach's third digit.

@@ -4,7 +4,7 @@ set -eu
 example="$(dirname "$0")/../examples/fill-weights"
 
 "$PROGRAM" "$example.csv" --baseline 2027-01-04T06:00..2027-01-04T10:45 --change 2027-01-04T14:10 > out
-grep -q '^3 warnings$' out
+diff "$example.txt" out
 
 code=0
 "$PROGRAM" - --baseline 2027-01-04T06:00..2027-01-04T10:30 < "$example.csv" > out 2> err || code=$?
