@@ -44,6 +44,15 @@ pub fn analyze(dataset: Dataset, period: Period, changes: [Time]) -> Analysis {
   Analysis { kind, samples, changes, baseline, standard, panels }
 }
 
+// Whether some warning has only the baseline's readings, which suggests that things didn't run
+// well.
+pub fn Analysis.has_warning_within_baseline(self) -> Bool {
+  period = Period { first: @baseline.first_time(), last: @baseline.last_time() }
+  @panels.any(panel => {
+    panel.warnings.any(warning => warning.readings.all(reading => period.has(reading.time)))
+  })
+}
+
 pub data MixedClocks { one: Time, other: Time }
 
 pub MixedClocks is Shown {

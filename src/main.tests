@@ -78,6 +78,16 @@ test "a declared change ends a shift" with scenarios {
   })
 }
 
+test "a baseline with a warning of its own gets a caution" with scenarios {
+  input = weights(["20"])
+  with_tool(() => {
+    expect run_command("- --baseline 2027-01-04..2027-01-04", input: input).stdout
+      .contains("\nCaution: ")
+    after_baseline = run_command("- {baseline}", input: input).stdout
+    expect after_baseline.contains("high outlier") and not after_baseline.contains("Caution")
+  })
+}
+
 test "data that can't be charted is refused" with scenarios {
   with_tool(() => {
     expect run_command("- --baseline 2027-01-04T00:01..2027-01-04", input: weights([])) == refusal(

@@ -46,6 +46,12 @@ fn heading(analysis: Analysis) -> Text {
   var text = "{analysis.standard.chart.title}\n"
   text.add("Baseline: {reading_count.with_noun("reading")} in {samples.size.with_noun("sample")}, ")
   text.add("from {analysis.baseline.first_time()} to {analysis.baseline.last_time()}\n")
+  if analysis.has_warning_within_baseline() {
+    text.add(
+      "Caution: the baseline has warnings of its own, so its limits may not be trustworthy\n"
+    )
+  }
+
   for change in analysis.changes.sorted_by(time => time.moment) {
     text.add("Process change: {change}\n")
   }
