@@ -1,0 +1,121 @@
+// Tries the spec's rules on whole analyses of generated data, with the real Python.
+import ./helpers { alternating, counted, first_minutes, measured, minute }
+import ./patterns { Pattern }
+import ./readings { Reading }
+import ./report
+
+type Later = Int where 20 <= it < 30
+type Step = Int where -3 <= it <= 3
+type Length = Int where 1 <= it <= 10
+
+// A baseline for each of the six charts.
+fn each_baseline() -> Dataset {
+  (kind, readings) = each(
+    (Kind.measurements, measured(alternating([10.0], [11.0]))),
+    (Kind.measurements, measured(alternating([9.0, 10.0], [10.0, 11.0, 13.0]))),
+    (Kind.defectives, counted(alternating((8, 100), (12, 100)))),
+    (Kind.defectives, counted(alternating((8, 100), (22, 200)))),
+    (Kind.defects, counted(alternating((8, 1), (12, 1)))),
+    (Kind.defects, counted(alternating((8, 1), (22, 2)))),
+  )
+
+  Dataset { kind, readings }
+}
+
+test "later readings and changes never move the limits" (later: [(Later, u8, u8)], change: Later) {
+  var dataset = each_baseline()
+  before = analyze(dataset, first_minutes(20), [])
+  for (at, count, spare) in later {
+    units = if dataset.kind is :measurements { 1.0 } else { F64(count) + F64(spare) + 1.0 }
+    dataset.readings.insert(0, Reading { line: 0, time: minute(at), value: F64(count), units })
+  }
+
+  after = analyze(dataset, first_minutes(20), [minute(change)])
+  expect after.standard == before.standard
+  for at, panel in before.panels { expect after.panels[at].slots[..20] == panel.slots }
+  expect printed_limits(after) == printed_limits(before)
+  expect printed_limits(after).size == after.panels.size
+}
+
+fn printed_limits(analysis: Analysis) -> List<Text> {
+  report.write(analysis).lines().filter(line => line.contains(", limits ")).map(line => "{line}")
+}
+
+// Readings in a straight line, which make runs far more often than separate random ones would.
+data Stretch { from: Step, step: Step, length: Length, follows_change: Bool }
+type Stretches = List<Stretch> where it.size <= 6
+
+// The baseline alternates between -1 and 1, so the center is 0 and the limits are at 5.32.
+fn makes(pattern: Pattern, values: [Int]) -> Bool {
+  are_distinct = Set.of(values).size == values.size
+  match pattern {
+    :high_outlier => values.size == 1 and values[0] > 5
+    :low_outlier => values.size == 1 and values[0] < -5
+    :shift_up => values.size >= 9 and values.all(value => value > 0)
+    :shift_down => values.size >= 9 and values.all(value => value < 0)
+    :climb => values.size >= 6 and are_distinct and values.is_sorted()
+    :fall => values.size >= 6 and are_distinct and values.reversed().is_sorted()
+  }
+}
+
+// Tries every span of readings, and gives the lines of those that no longer span contains.
+fn expected_warnings(values: [Int], changes: [Int]) -> List<(Pattern, List<Int>)> {
+  var warnings = List<(Pattern, List<Int>)>()
+  for pattern in Pattern.all {
+    var spans = List<(Int, Int)>()
+    for start in 0..values.size {
+      for end in start + 1..=values.size {
+        if changes.any(change => start < change < end) { break }
+        if makes(pattern, values[start..end]) { spans.push((start, end)) }
+      }
+    }
+
+    for (start, end) in spans {
+      if spans.count(span => span.0 <= start and end <= span.1) > 1 { continue }
+      warnings.push((pattern, List.filled_by(end - start, at => start + at + 2)))
+    }
+  }
+
+  warnings
+}
+
+test "the warnings are those that a slow search finds" (stretches: Stretches, is_reversed: Bool) {
+  var values = alternating(-1, 1), changes = List<Int>()
+  for stretch in stretches {
+    if stretch.follows_change { changes.push(values.size) }
+    for at in 0..stretch.length { values.push(stretch.from + at * stretch.step) }
+  }
+
+  var readings = measured(values.map(value => List.filled(1, F64(value))))
+  if is_reversed { readings.reverse() }
+  dataset = Dataset { kind: :measurements, readings }
+  warnings = analyze(dataset, first_minutes(20), changes.map(minute)).panels[0].warnings
+  expect warnings.map(warning => (warning.run.pattern, warning.readings.map(row => row.line)))
+    == expected_warnings(values, changes)
+}
+
+test "the most extreme numbers that a file may have give a finite chart" {
+  (kind, extremes) = each(
+    (Kind.measurements, [(1e100, 1.0), (-1e100, 1.0), (5e-324, 1.0), (0.0, 1.0)]),
+    (Kind.defectives, [(1e15, 1e15), (1.0, 1e15), (1.0, 1.0), (0.0, 1.0)]),
+    (Kind.defects, [(1e15, 1e-100), (1e15, 1e100), (1.0, 1e100), (0.0, 1e-100)]),
+  )
+
+  group_size = each(1, 2)
+  numbers = alternating(each(extremes), each(extremes)).repeat(group_size) + extremes
+  readings = List.filled_by(numbers.size, at => {
+    Reading { line: at, time: minute(at / group_size), value: numbers[at].0, units: numbers[at].1 }
+  })
+
+  analysis = analyze(
+    Dataset { kind, readings },
+    first_minutes(20),
+    [],
+  ) catch standard.NoVariation(_) {
+    return
+  }
+
+  points = analysis.panels.flat_map(panel => panel.slots.filter_map(slot => slot.point))
+  expect points.all(point => (point.value + point.limits.lower + point.limits.upper).is_finite())
+  expect not report.write(analysis).contains("NaN")
+}
