@@ -17,13 +17,24 @@ pub spec fn is_timeline(samples: [Sample]) -> Bool {
     }
 }
 
+fn in_time_order(readings: [Reading]) -> List<Reading> {
+  readings.sorted_by(reading => reading.time.moment)
+}
+
 pub fn group(readings: [Reading]) -> List<Sample> {
   claim is_timeline(result)
   claim result.size <= readings.size
 
-  in_order = readings.sorted_by(reading => reading.time.moment)
+  // No reading is lost, repeated or altered.
+  claim identical(result.flat_map(sample => sample.readings), in_time_order(readings))
+
+  in_order = in_time_order(readings)
   var samples = List<Sample>()
-  for reading in in_order {
+  for at, reading in in_order {
+    invariant identical(samples.flat_map(sample => sample.readings), in_order[..at])
+    invariant is_timeline(samples) and samples.size <= at
+    invariant every sample in samples { sample.time.moment <= in_order[at - 1].time.moment }
+
     if edit samples.last() is some(last) and last.time.moment == reading.time.moment {
       last.readings.push(reading)
     } else {
