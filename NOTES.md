@@ -17,3 +17,29 @@
 4. A baseline with too few readings is refused.
 5. Every outlier, sustained shift and steady climb is reported once, under its name and from where it
    began, and nothing else raises a warning.
+
+## Other rules
+- A point exactly on a limit isn't an outlier. One exactly on the center ends a shift, and a tie ends
+  a climb or a fall. Means are compared as decimals, so 0.1 and 0.2 tie with 0.15.
+- Every sample is charted and watched, including those in and before the baseline. A run may cross the
+  baseline's ends. A warning that's wholly within the baseline adds a caution to the heading, and its
+  readings still count toward the limits.
+- A sample at the very time of a change belongs to the new process. There's no moving range across a
+  change, on the chart or in the limits.
+- A baseline with no variation, such as one with no defects, is refused.
+- Sigma comes from the mean moving range, or from the mean of the groups' deviations, each corrected
+  for its size. Even small groups get an S chart, and there's no R chart.
+- On an individuals chart, a stray group is plotted as its mean, with a single reading's limits. On an
+  X-bar chart, a single reading has no point on the S panel.
+- On an np or c chart, a sample of another size is scaled to the baseline's size. A p chart is per 100
+  units. Counts that share a time are added up. Without `inspected`, each row of defects is one unit.
+- No limit for a count or a spread is below zero, and none for defective units is above all of them.
+- A panel's heading, scale and decimal places go by the limits for the baseline's median sample size.
+- A time is a date, YYYY-MM-DD, and optionally a time of day. A date alone is its midnight, but at the
+  end of `--baseline` it takes in the whole day.
+- Either all times have a UTC offset, in the file and the options, or none do. Without offsets, the
+  hour that repeats when clocks go back can't be told from the first one.
+- Rows may be in any order. Column names may be in any case, and other columns are ignored. One bad or
+  empty cell refuses the whole file, with its line.
+- So that the arithmetic stays finite and exact, a measurement is within ±1e100, a count is at most
+  1e15, and an amount inspected for defects is from 1e-100 to 1e100.
