@@ -33,6 +33,7 @@
   X-bar chart, a single reading has no point on the S panel.
 - On an np or c chart, a sample of another size is scaled to the baseline's size. A p chart is per 100
   units. Counts that share a time are added up. Without `inspected`, each row of defects is one unit.
+- Fractional amounts that share a time are added up to 14 digits, so 0.1 and 0.2 are the size of 0.3.
 - No limit for a count or a spread is below zero, and none for defective units is above all of them.
 - A panel's heading, scale and decimal places go by the limits for the baseline's median sample size.
 - A time is a date, YYYY-MM-DD, and optionally a time of day. A date alone is its midnight, but at the

@@ -1,4 +1,4 @@
-import ./helpers { alternating, counted, first_minutes, measured }
+import ./helpers { alternating, counted, first_minutes, measured, minute }
 import ./readings { Reading }
 
 fn chart_of(kind: Kind, readings: [Reading]) -> Chart {
@@ -21,4 +21,16 @@ test "counts are charted as rates if the sizes vary" {
   readings = counted(alternating((1, 50), (3, 60)))
   expect chart_of(:defectives, readings) == :p
   expect chart_of(:defects, readings) == :u
+}
+
+test "samples have one size if their amounts add up to the same, in any order" {
+  other: List<F64> = each([0.6], [0.3, 0.2, 0.1], List.filled(600, 0.001))
+  var readings = List<Reading>()
+  for at, amounts in alternating([0.1, 0.2, 0.3], other) {
+    for units in amounts {
+      readings.push(Reading { line: 0, time: minute(at), value: 1.0, units })
+    }
+  }
+
+  expect chart_of(:defects, readings) == :c
 }

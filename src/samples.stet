@@ -1,4 +1,5 @@
 // Groups readings into samples, each of which becomes a point on the chart.
+import math
 import ./readings { Reading }
 import ./times { Time }
 
@@ -6,7 +7,22 @@ import ./times { Time }
 pub data Sample { time: Time, readings: List<Reading> }
 
 // How many units were measured or inspected.
-pub fn Sample.units(self) -> F64 { @readings.sum(reading => reading.units) }
+pub fn Sample.units(self) -> F64 {
+  if @readings is [only] { return only.units }
+  amounts = @readings.map(reading => reading.units)
+  total = math.exact_sum(amounts)
+  if amounts.all(amount => amount == amount.floor()) { total } else { as_on_paper(total) }
+}
+
+// In binary, 0.1 and 0.2 add up to more than 0.3, and samples of one size would seem to vary.
+// Rounding to 14 digits takes that error away.
+fn as_on_paper(total: F64) -> F64 {
+  last_place = total.log10().floor() - 13.0
+  digits = (total / F64(10).pow(last_place)).round()
+  (some(whole), some(exponent)) =
+    (digits.to_int(), last_place.to_int()) else panic("an amount is positive and finite")
+  F64.from_decimal(whole, exponent)
+}
 
 pub spec fn is_timeline(samples: [Sample]) -> Bool {
   (every i in 0..samples.size {

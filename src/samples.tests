@@ -21,3 +21,15 @@ test "a sample at the time of a change is the first of the new process" {
   at = each(0..4)
   expect follows_change(samples, at, [minute(9), minute(2), minute(0)]) == (at == 2)
 }
+
+type Digits = Int where 1 <= it <= 1_000_000_000
+type Exponent = Int where -100 <= it <= 0
+
+test "amounts add up as they do on paper" (first: Digits, rest: List<Digits>, exponent: Exponent) {
+  parts = [first] + rest
+  readings = parts.map(digits => {
+    Reading { line: 0, time: minute(0), value: 0.0, units: F64.from_decimal(digits, exponent) }
+  })
+
+  expect Sample { time: minute(0), readings }.units() == F64.from_decimal(parts.sum(), exponent)
+}
