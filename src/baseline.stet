@@ -1,6 +1,6 @@
 // The readings from the period when things ran well, which are all that limits are set from.
 import ./readings { Reading }
-import ./samples { Sample, group }
+import ./samples { Sample, group, is_timeline }
 import ./times { Period, Time }
 
 const min_samples = 20
@@ -18,6 +18,13 @@ pub TooFewSamples is Shown {
 }
 
 pub fn samples_during(readings: [Reading], period: Period) -> List<Sample> {
+  // There's one sample for each time in the period that has a reading, and it has all of them.
+  claim is_timeline(result) and every sample in result { not sample.readings.is_empty() }
+  claim is_permutation(
+    result.flat_map(sample => sample.readings),
+    readings.filter(each => period.first.moment <= each.time.moment <= period.last.moment),
+  )
+
   group(readings.filter(reading => period.has(reading.time)))
 }
 

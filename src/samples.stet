@@ -40,8 +40,10 @@ fn in_time_order(readings: [Reading]) -> List<Reading> {
 pub fn group(readings: [Reading]) -> List<Sample> {
   claim is_timeline(result)
   claim result.size <= readings.size
+  claim every sample in result { not sample.readings.is_empty() }
 
   // No reading is lost, repeated or altered.
+  claim is_permutation(result.flat_map(sample => sample.readings), readings)
   claim identical(result.flat_map(sample => sample.readings), in_time_order(readings))
 
   in_order = in_time_order(readings)
