@@ -87,19 +87,49 @@ pub fn find_runs(slots: [Slot], pattern: Pattern) -> List<Run> {
   runs
 }
 
-// What each name promises a supervisor, in words that don't lean on `admits` or `continues`.
-pub proof fn a_run_is_what_its_name_says(slots: [Slot], run: Run, at: Int) {
-  require is_whole_run(slots, run), run.start <= at < run.end
+// What each name promises a supervisor, in words that don't lean on `admits`, `continues` or
+// `min_points`. The span may be just a part of a longer run.
+pub spec fn is_as_named(slots: [Slot], span: Run) -> Bool {
+  Run { pattern, start, end } = span
+  0 <= start < end <= slots.size and every at in start..end {
+    (at == start or not slots[at].follows_change)
+      and slots[at].point is some(point)
+      and match pattern {
+        :high_outlier => end - start == 1 and point.value > point.limits.upper
+        :low_outlier => end - start == 1 and point.value < point.limits.lower
+        :shift_up => end - start >= 9 and point.value > point.limits.center
+        :shift_down => end - start >= 9 and point.value < point.limits.center
+        :climb => end - start >= 6
+          and (at == start or (slots[at - 1].point is some(last) and point.value > last.value))
+        :fall => end - start >= 6
+          and (at == start or (slots[at - 1].point is some(last) and point.value < last.value))
+      }
+  }
+}
 
-  claim at == run.start or not slots[at].follows_change
-  claim slots[at].point is some(point) and match run.pattern {
-    :high_outlier => run.end - run.start == 1 and point.value > point.limits.upper
-    :low_outlier => run.end - run.start == 1 and point.value < point.limits.lower
-    :shift_up => run.end - run.start >= 9 and point.value > point.limits.center
-    :shift_down => run.end - run.start >= 9 and point.value < point.limits.center
-    :climb => run.end - run.start >= 6
-      and (at == run.start or (slots[at - 1].point is some(last) and point.value > last.value))
-    :fall => run.end - run.start >= 6
-      and (at == run.start or (slots[at - 1].point is some(last) and point.value < last.value))
+pub spec fn Run.covers(self, span: Run) -> Bool {
+  @pattern == span.pattern and @start <= span.start and span.end <= @end
+}
+
+pub proof fn a_run_is_what_its_name_says(slots: [Slot], run: Run) {
+  require is_whole_run(slots, run)
+
+  claim is_as_named(slots, run)
+}
+
+// A rule that asked for too much would raise no false alarm, but it would fail this.
+pub proof fn no_pattern_is_missed(slots: [Slot], span: Run) {
+  require is_as_named(slots, span)
+  decreases span.start + slots.size - span.end
+
+  claim any run: Run { is_whole_run(slots, run) and run.covers(span) }
+
+  Run { pattern, start, end } = span
+  if start > 0 and pattern.continues(slots[start - 1], slots[start]) {
+    no_pattern_is_missed(slots, Run { pattern, start: start - 1, end })
+  } else if end < slots.size and pattern.continues(slots[end - 1], slots[end]) {
+    no_pattern_is_missed(slots, Run { pattern, start, end: end + 1 })
+  } else {
+    prove is_whole_run(slots, span)
   }
 }
