@@ -23,6 +23,9 @@ pub fn Panel.new(
 ) -> Panel {
   proved require is_timeline(samples)
 
+  claim result.measure == measure
+  claim is_plot_of(result.slots, standard, measure, samples, changes)
+
   // There's a warning for every whole run, and for nothing else.
   claim every warning in result.warnings { is_whole_run(result.slots, warning.run) }
   claim every run: Run {
@@ -45,6 +48,7 @@ pub fn Panel.new(
   slots = plot(standard, measure, samples, changes)
   warnings = watched_runs(measure, slots).map(run => {
     first = first_sample(measure, run)
+    proof run_spans_no_change(slots, standard, measure, samples, changes, run)
     proof stays_on_one_side(samples, first, run.end, changes)
     Warning { run, readings: samples[first..run.end].flat_map(sample => sample.readings) }
   })
@@ -52,22 +56,33 @@ pub fn Panel.new(
   Panel { measure, slots, warnings }
 }
 
-fn plot(standard: Standard, measure: Measure, samples: [Sample], changes: [Time]) -> List<Slot> {
-  claim result.size == samples.size
-  claim every at, slot in result {
-    slot.follows_change == has_change_before(samples, at, changes)
-  }
+// There's a slot for each sample, and a point wherever there's something to measure. A point's
+// limits come from the standard and its sample's size alone.
+pub spec fn is_plot_of(
+  slots: [Slot],
+  standard: Standard,
+  measure: Measure,
+  samples: [Sample],
+  changes: [Time],
+) -> Bool {
+  opaque
+  slots.size == samples.size and every at, slot in slots {
+    has_point = match measure {
+      :level => true
+      :moving_range => at > 0 and not slot.follows_change
+      :deviation => samples[at].readings.size > 1
+    }
 
-  claim every at, slot in result {
-    if measure is :moving_range and (at == 0 or slot.follows_change) { slot.point is none }
-  }
-
-  // A point's limits come from the standard and its sample's size alone.
-  claim every at, slot in result {
-    if slot.point is some(point) {
-      identical(point.limits, standard.limits(measure, samples[at].units()))
+    slot.follows_change == has_change_before(samples, at, changes) and match slot.point {
+      some(point) =>
+        has_point and identical(point.limits, standard.limits(measure, samples[at].units()))
+      none => not has_point
     }
   }
+}
+
+fn plot(standard: Standard, measure: Measure, samples: [Sample], changes: [Time]) -> List<Slot> {
+  claim is_plot_of(result, standard, measure, samples, changes)
 
   values = match measure {
     :level if standard.chart is :individuals | :means => measures.means(samples).map(x => some(x))
@@ -113,6 +128,21 @@ fn first_sample(measure: Measure, run: Run) -> Int {
 spec fn is_on_one_side(readings: [Reading], change: Time) -> Bool {
   (every reading in readings { reading.time.moment < change.moment })
     or every reading in readings { reading.time.moment >= change.moment }
+}
+
+proof fn run_spans_no_change(
+  slots: [Slot],
+  standard: Standard,
+  measure: Measure,
+  samples: [Sample],
+  changes: [Time],
+  run: Run,
+) {
+  require is_plot_of(slots, standard, measure, samples, changes), is_whole_run(slots, run)
+
+  spec first = if measure is :moving_range { run.start - 1 } else { run.start }
+  claim 0 <= first < run.end <= samples.size
+  claim every at in first + 1..run.end { not has_change_before(samples, at, changes) }
 }
 
 // If no change falls between two neighbors, none falls anywhere among the samples' readings.

@@ -12,6 +12,7 @@ pub port Stats {
   // The sample standard deviation, which a single value doesn't have.
   deviations(groups: [List<F64>]) readonly -> List<F64?>
     guarded claim result.size == groups.size
+    guarded claim every at in 0..groups.size { (result[at] is none) == (groups[at].size < 2) }
 
   // The mean count in every `per` units.
   rates(groups: [List<Tally>], per: F64) readonly -> List<F64>
