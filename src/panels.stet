@@ -1,7 +1,7 @@
 // Plots one measure of every sample against the standard, and raises its warnings.
 import ./charts { Measure }
 import ./measures
-import ./patterns { Pattern, Point, Run, Slot, find_runs, is_whole_run }
+import ./patterns { Pattern, Point, Run, Slot, find_runs, is_as_named, is_whole_run }
 import ./readings { Reading }
 import ./samples { Sample, follows_change, has_change_before, is_timeline }
 import ./standard { Standard }
@@ -13,6 +13,27 @@ pub type Panel {
   pub readonly measure: Measure,
   pub readonly slots: List<Slot>,
   pub readonly warnings: List<Warning>,
+}
+  // There's no false alarm, and the moving range and S panels raise only outliers.
+  claim every warning in @warnings {
+    is_as_named(@slots, warning.run) and needs_warning(@measure, warning.run.pattern)
+  }
+
+  // Wherever the points make a pattern, a warning of that name takes them all in.
+  claim every span: Run {
+    if is_as_named(@slots, span) and needs_warning(@measure, span.pattern) {
+      any warning in @warnings { warning.run.covers(span) }
+    }
+  }
+
+  // No point is reported twice under one name.
+  claim every j in 0..@warnings.size {
+    every i in 0..j { @warnings[i].run.is_apart_from(@warnings[j].run) }
+  }
+
+// The claims don't go by `is_watched`, or a slip in that table would change them too.
+spec fn needs_warning(measure: Measure, pattern: Pattern) -> Bool {
+  measure is :level or pattern is :high_outlier | :low_outlier
 }
 
 pub fn Panel.new(
@@ -52,6 +73,18 @@ pub fn Panel.new(
     proof stays_on_one_side(samples, first, run.end, changes)
     Warning { run, readings: samples[first..run.end].flat_map(sample => sample.readings) }
   })
+
+  prove every warning in warnings { is_as_named(slots, warning.run) } by {
+    patterns.a_run_is_what_its_name_says(slots, warning.run)
+  }
+
+  prove every span: Run {
+    if is_as_named(slots, span) and needs_warning(measure, span.pattern) {
+      any warning in warnings { warning.run.covers(span) }
+    }
+  } by {
+    patterns.no_pattern_is_missed(slots, span)
+  }
 
   Panel { measure, slots, warnings }
 }
@@ -107,7 +140,14 @@ table is_watched(measure: Measure, pattern: Pattern) -> Bool {
 }
 
 fn watched_runs(measure: Measure, slots: [Slot]) -> List<Run> {
-  claim every run in result { is_whole_run(slots, run) }
+  claim every run in result {
+    is_watched(measure, run.pattern) and is_whole_run(slots, run)
+  }
+
+  claim every j in 0..result.size {
+    every i in 0..j { result[i].is_apart_from(result[j]) }
+  }
+
   claim every run: Run {
     if is_watched(measure, run.pattern) and is_whole_run(slots, run) { result.has(run) }
   }

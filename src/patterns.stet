@@ -61,7 +61,9 @@ pub fn find_runs(slots: [Slot], pattern: Pattern) -> List<Run> {
     if run.pattern == pattern and is_whole_run(slots, run) { result.has(run) }
   }
 
-  claim every i in 1..result.size { result[i - 1].end <= result[i].start }
+  claim every j in 0..result.size {
+    every i in 0..j { result[i].end <= result[j].start }
+  }
 
   var runs = List<Run>(), start = 0
   for at, slot in slots {
@@ -90,6 +92,7 @@ pub fn find_runs(slots: [Slot], pattern: Pattern) -> List<Run> {
 // What each name promises a supervisor, in words that don't lean on `admits`, `continues` or
 // `min_points`. The span may be just a part of a longer run.
 pub spec fn is_as_named(slots: [Slot], span: Run) -> Bool {
+  opaque
   Run { pattern, start, end } = span
   0 <= start < end <= slots.size and every at in start..end {
     (at == start or not slots[at].follows_change)
@@ -109,6 +112,10 @@ pub spec fn is_as_named(slots: [Slot], span: Run) -> Bool {
 
 pub spec fn Run.covers(self, span: Run) -> Bool {
   @pattern == span.pattern and @start <= span.start and span.end <= @end
+}
+
+pub spec fn Run.is_apart_from(self, other: Run) -> Bool {
+  @pattern != other.pattern or @end <= other.start or other.end <= @start
 }
 
 pub proof fn a_run_is_what_its_name_says(slots: [Slot], run: Run) {
