@@ -1,7 +1,7 @@
 // Takes a file's readings through every step: baseline, standard, points and warnings.
-import ./baseline { Baseline, samples_during }
-import ./panels { Panel }
-import ./readings { Dataset, Kind }
+import ./baseline { Baseline, TooFewSamples, samples_during }
+import ./panels { Panel, has_its_readings, is_on_one_side, is_plot_of }
+import ./readings { Dataset, Kind, Reading }
 import ./samples { Sample, group }
 import ./standard { Standard }
 import ./times { Period, Time }
@@ -18,8 +18,10 @@ pub data Analysis {
 pub fn analyze(dataset: Dataset, period: Period, changes: [Time]) -> Analysis {
   // The standard is fitted once, to the period's readings, and every panel is judged by it.
   claim Standard.fit.calls.size <= 1
-  claim before Standard.fit(_, fitted_to, _) {
-    identical(fitted_to.samples, samples_during(dataset.readings, period))
+  claim before Standard.fit(kind, fitted_to, declared) {
+    kind == dataset.kind
+      and identical(fitted_to.samples, samples_during(dataset.readings, period))
+      and declared == changes
   }
 
   claim before Panel.new(judged_by, _, plotted, declared) {
@@ -27,6 +29,43 @@ pub fn analyze(dataset: Dataset, period: Period, changes: [Time]) -> Analysis {
       and identical(judged_by, fitted)
       and identical(plotted, group(dataset.readings))
       and declared == changes
+  }
+
+  // What's returned is that standard, with the data that it was asked about.
+  claim if succeeds {
+    (last Standard.fit returned fitted and identical(result.standard, fitted))
+      and result.kind == dataset.kind
+      and result.changes == changes
+      and identical(result.samples, group(dataset.readings))
+      and identical(result.baseline.samples, samples_during(dataset.readings, period))
+  }
+
+  // It has the chart's panels, and each plots all of those samples against that standard.
+  claim if succeeds {
+    result.panels.map(panel => panel.measure) == match result.standard.chart {
+      :individuals => [:level, :moving_range]
+      :means => [:level, :deviation]
+      :np | :p | :c | :u => [:level]
+    }
+  }
+
+  claim if succeeds {
+    every panel in result.panels {
+      is_plot_of(panel.slots, result.standard, panel.measure, result.samples, changes)
+        and every warning in panel.warnings {
+          has_its_readings(warning, panel.measure, result.samples)
+            and every change in changes { is_on_one_side(warning.readings, change) }
+        }
+    }
+  }
+
+  // Mixed clocks and a short baseline are refused. Anything else is charted, if it can be fitted.
+  claim if not is_on_one_clock(dataset.readings, period, changes) {
+    fails MixedClocks
+  } else if samples_during(dataset.readings, period).size < 20 {
+    fails TooFewSamples
+  } else {
+    succeeds or Standard.fit failed _
   }
 
   Dataset { kind, readings } = dataset
@@ -59,6 +98,11 @@ pub MixedClocks is Shown {
   fn text(self) -> Text {
     "{@one} and {@other} can't be compared: give every time a UTC offset, or none"
   }
+}
+
+spec fn is_on_one_clock(readings: [Reading], period: Period, changes: [Time]) -> Bool {
+  (every change in changes { change.has_offset == period.first.has_offset })
+    and every reading in readings { reading.time.has_offset == period.first.has_offset }
 }
 
 fn check_clock(time: Time, period: Period) {

@@ -55,11 +55,7 @@ pub fn Panel.new(
     }
   }
 
-  // It has the readings behind the run's points, and no others.
-  claim every warning in result.warnings {
-    first = if measure is :moving_range { warning.run.start - 1 } else { warning.run.start }
-    identical(warning.readings, samples[first..warning.run.end].flat_map(sample => sample.readings))
-  }
+  claim every warning in result.warnings { has_its_readings(warning, measure, samples) }
 
   // No warning has readings from both sides of a process change.
   claim every warning in result.warnings {
@@ -165,7 +161,15 @@ fn first_sample(measure: Measure, run: Run) -> Int {
   if measure is :moving_range { run.start - 1 } else { run.start }
 }
 
-spec fn is_on_one_side(readings: [Reading], change: Time) -> Bool {
+// The warning has the readings behind its run's points, and no others.
+pub spec fn has_its_readings(warning: Warning, measure: Measure, samples: [Sample]) -> Bool {
+  Run { start, end, .. } = warning.run
+  first = if measure is :moving_range { start - 1 } else { start }
+  0 <= first < end <= samples.size
+    and identical(warning.readings, samples[first..end].flat_map(sample => sample.readings))
+}
+
+pub spec fn is_on_one_side(readings: [Reading], change: Time) -> Bool {
   (every reading in readings { reading.time.moment < change.moment })
     or every reading in readings { reading.time.moment >= change.moment }
 }
