@@ -5,6 +5,7 @@ import system
 import ./analysis { analyze }
 import ./readings
 import ./report
+import ./standard
 import ./times { Period, Time }
 
 // Draws a control chart, and names the pattern behind every warning.
@@ -23,6 +24,9 @@ Options is cli.Cli {
   file as "FILE", baseline as "--baseline PERIOD", changes as "--change TIME"
 }
 
+// No other code, such as the report's, may set limits of its own.
+claim never uses standard.Standard.fit except [analyze]
+
 fn chart(input: [u8], options: Options) -> Text {
   report.write(analyze(readings.parse(input), options.baseline, options.changes))
 }
@@ -32,6 +36,23 @@ fn report_error(exit_code: u8, message: Str) -> u8 {
 }
 
 fn main() -> u8 {
+  // The analysis gets the readings as they were parsed, and the user's own baseline and changes.
+  claim before analyze(dataset, period, changes) {
+    (last readings.parse returned parsed and identical(dataset, parsed))
+      and any cli.read<Options>(_, _, _, _, _) returned options {
+        period == options.baseline and changes == options.changes
+      }
+  }
+
+  claim before report.write(analysis) { last analyze returned made and identical(analysis, made) }
+
+  claim if result == 0 {
+    analyze never called or (last report.write returned text and io.printed() == text.bytes)
+  }
+
+  // What's refused gets no chart, and the exit code says so.
+  claim if analyze failed _ { result == 1 and report.write never called }
+
   options = cli.read<Options>("spc", reject_repeats: true) catch e { return cli.report(e) }
   input = (io.reader_or_stdin(options.file.path()).read_all()) catch e {
     return report_error(2, "{e}")

@@ -23,7 +23,8 @@ pub NoVariation is Shown {
   fn text(self) -> Text { "the baseline shows no variation to set limits from" }
 }
 
-pub fn Standard.fit(kind: Kind, baseline: Baseline, changes: [Time]) -> Standard {
+// It can reach nothing but Python's statistics, so it has no way to see any other readings.
+pub fn Standard.fit(kind: Kind, baseline: Baseline, changes: [Time]) -> Standard uses Stats {
   chart = charts.choose(kind, baseline)
   samples = baseline.samples
   standard = match chart {
