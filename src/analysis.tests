@@ -1,8 +1,11 @@
 // Tries the spec's rules on whole analyses of generated data, with the real Python.
+import ./charts { Chart }
 import ./helpers { alternating, counted, first_minutes, measured, minute }
-import ./patterns { Pattern }
+import ./model { Model, is_same_point }
+import ./patterns { Pattern, Run }
 import ./readings { Reading }
 import ./report
+import ./trials { Trial }
 
 type Later = Int where 20 <= it < 30
 type Step = Int where -3 <= it <= 3
@@ -92,6 +95,49 @@ test "the warnings are those that a slow search finds" (stretches: Stretches, is
   warnings = analyze(dataset, first_minutes(20), changes.map(minute)).panels[0].warnings
   expect warnings.map(warning => (warning.run.pattern, warning.readings.map(row => row.line)))
     == expected_warnings(values, changes)
+}
+
+fn check_against_model(trial: Trial) -> Model {
+  expected = Model(trial)
+  analysis = analyze(trial.dataset(), trial.period(), trial.changes.map(minute))
+  expect analysis.standard.chart == expected.chart
+  expect analysis.panels.map(panel => panel.measure) == expected.panels.map(panel => panel.measure)
+  for at, panel in analysis.panels {
+    points = expected.panels[at].points
+    expect panel.slots.size == points.size
+    for place, slot in panel.slots { expect is_same_point(slot.point, points[place]) }
+    expect panel.warnings.map(warning => (warning.run, warning.readings.map(row => row.line)))
+      == expected.panels[at].warnings.map(warning => {
+        run = Run { pattern: warning.pattern, start: warning.start, end: warning.end }
+        (run, warning.rows.map(row => row.line))
+      })
+  }
+
+  expected
+}
+
+test "every panel's points, limits and warnings are the plain model's" (chart: Chart, seed: u64) {
+  _ = check_against_model(Trial(chart, seed))
+}
+
+test "the trials reach every warning that each chart can raise" {
+  chart = each(Chart.all)
+  var seen = Set<Text>()
+  for seed in 0..30 {
+    expected = check_against_model(Trial(chart, u64(seed)))
+    if expected.chart != chart { continue }
+    for panel in expected.panels {
+      for warning in panel.warnings { seen.add("{panel.measure.name} {warning.pattern.name}") }
+    }
+  }
+
+  of_spread: List<Text> = match chart {
+    :individuals => ["moving_range high_outlier"]
+    :means => ["deviation high_outlier", "deviation low_outlier"]
+    :np | :p | :c | :u => []
+  }
+
+  expect seen == Set.of(Pattern.all.map(pattern => "level {pattern.name}") + of_spread)
 }
 
 test "the most extreme numbers that a file may have give a finite chart" {
