@@ -6,10 +6,13 @@ const baseline = "--baseline 2027-01-04T00:00..2027-01-04T00:19"
 
 fn with_tool(scene: fn()) { scenarios.run(main, autostart: false, scene) }
 
-// A file with a row for each minute.
-fn file_of(columns: Str, rows: [Str]) -> Text {
+// A file with a sample for each minute. A semicolon parts the rows of one sample.
+fn file_of(columns: Str, samples: [Str]) -> Text {
   var text = "time,{columns}\n"
-  for at, row in rows { text.add("{minute(at)},{row}\n") }
+  for at, sample in samples {
+    for row in sample.split(';') { text.add("{minute(at)},{row}\n") }
+  }
+
   text
 }
 
@@ -65,6 +68,75 @@ test "a warning about a count says how much was inspected" with scenarios {
         line 22  2027-01-04T00:20  50 of 100
 
       """)
+  })
+}
+
+// The limits in these files were checked by hand. test/run.sh has the individuals chart's output.
+const golden = embed "golden/"
+
+fn check_output(name: Str, input: Str, options: Str = "") {
+  (_, expected) = golden.first_where(file => file.0 == name) else panic("there's no {name}")
+  with_tool(() => {
+    expect run_command("- {baseline} {options}", input: input)
+      == CommandResult { exit_code: 0, stdout: expected.utf8_lossy() }
+  })
+}
+
+test "the whole output of an X-bar and S chart" with scenarios {
+  samples = alternating("9;10;11"[..], "10;11;12"[..]) + ["13;14", "5;10;15", "10"]
+  check_output("means.txt", file_of("value", samples))
+}
+
+test "the whole output of an np chart" with scenarios {
+  samples = alternating("8,100"[..], "12,100"[..])
+    + ["12,100", "11,100", "10,100", "9,100", "8,100", "4,200"]
+  check_output("np.txt", file_of("defective,inspected", samples))
+}
+
+test "the whole output of a p chart" with scenarios {
+  samples = alternating("24,100"[..], "76,400"[..]) + List.filled(8, "38,200"[..]) + ["0,1"]
+  check_output("p.txt", file_of("defective,inspected", samples), "--change 2027-01-04T00:28")
+}
+
+test "the whole output of a c chart" with scenarios {
+  check_output("c.txt", file_of("defects", alternating("12"[..], "20"[..]) + ["28", "29", "3"]))
+}
+
+test "the whole output of a u chart" with scenarios {
+  samples = alternating("6,1"[..], "34,9"[..]) + ["11,1", "20,2;10,0.5", "0,9"]
+  check_output("u.txt", file_of("defects,inspected", samples))
+}
+
+fn panel_headings(input: Str) -> List<Text> {
+  output = run_command("- {baseline}", input: input).stdout
+  output.lines().filter(line => line.contains(", limits ")).map(line => "{line}")
+}
+
+test "a heading goes by the baseline's median size, or the larger of the middle two"
+    with scenarios {
+  // There are 4 defects to the unit. The later samples would make the median 400.
+  samples: List<Str> = List.filled(9, "400,100"[..]) + ["16,4", "36,9"] + List.filled(9, "4,1"[..])
+  input = file_of("defects,inspected", samples + List.filled(30, "1600,400"[..]))
+  with_tool(() => {
+    expect panel_headings(input)
+      == ["Defects per unit: center 4.00, limits 2.00 to 6.00 for a sample of 9"]
+  })
+}
+
+test "the S panel has a heading even if half of the samples are single readings" with scenarios {
+  with_tool(() => {
+    expect panel_headings(file_of("value", alternating("10"[..], "9;10;11"[..]))) == [
+      "Group mean: center 10.00, limits 8.05 to 11.95 for a sample of 3",
+      "Group deviation: center 1.00, limits 0.00 to 2.57 for a sample of 3",
+    ]
+  })
+}
+
+test "a c chart's heading names the amount inspected, as it is on paper" with scenarios {
+  input = file_of("defects,inspected", alternating("4,0.1;8,0.2"[..], "20,0.3"[..]))
+  with_tool(() => {
+    expect panel_headings(input)
+      == ["Defects per 0.3: center 16.0, limits 4.0 to 28.0 for a sample of 0.3"]
   })
 }
 

@@ -11,3 +11,11 @@ code=0
 [ "$code" = 1 ]
 [ ! -s out ]
 grep -q 'too few readings' err
+
+# A chart that couldn't be written mustn't pass for a whole one.
+if [ -c /dev/full ]; then
+  code=0
+  "$PROGRAM" "$example.csv" --baseline 2027-01-04..2027-01-04 > /dev/full 2> err || code=$?
+  [ "$code" = 3 ]
+  grep -q 'the output is incomplete' err
+fi
