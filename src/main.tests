@@ -1,6 +1,10 @@
 // These tests run the real main, and the real Python, on a simulated machine.
 import server/scenarios { CommandResult, run_command }
+import ./charts { Chart }
 import ./helpers { alternating, minute }
+import ./model { Model, ModelPanel }
+import ./patterns { Pattern }
+import ./trials { Row, Trial, decimal }
 
 const baseline = "--baseline 2027-01-04T00:00..2027-01-04T00:19"
 
@@ -137,6 +141,107 @@ test "a c chart's heading names the amount inspected, as it is on paper" with sc
   with_tool(() => {
     expect panel_headings(input)
       == ["Defects per 0.3: center 16.0, limits 4.0 to 28.0 for a sample of 0.3"]
+  })
+}
+
+// The output's paragraphs: a heading, each panel, the key, a count and each warning.
+fn paragraphs_for(trial: Trial) -> List<Text> {
+  result = run_command("- {trial.options()}", input: trial.file())
+  expect result.exit_code == 0
+  result.stdout.trim_end().split_text("\n\n").map(paragraph => "{paragraph}")
+}
+
+fn as_listed(kind: readings.Kind, row: Row) -> Text {
+  amount = match kind {
+    :defectives => " of {decimal(row.units)}"
+    :defects if row.units != 10 => " in {decimal(row.units)}"
+    else => ""
+  }
+
+  "line {row.line} {minute(row.minute)} {decimal(row.value)}{amount}"
+}
+
+test "each warning is printed once, with its start and just its readings" (chart: Chart, seed: u64)
+    with scenarios {
+  trial = Trial(chart, seed)
+  expected = Model(trial)
+  with_tool(() => {
+    paragraphs = paragraphs_for(trial)
+    var entries = List<(Int, Text, List<Text>)>()
+    for at, panel in expected.panels {
+      name = paragraphs[1 + at].cut(':').0
+      for warning in panel.warnings {
+        began = minute(expected.minutes[warning.start])
+        rows = warning.rows.map(row => as_listed(trial.kind, row))
+        entries.push((warning.start, "{name}: {warning.pattern.title}, began at {began}", rows))
+      }
+    }
+
+    printed = paragraphs[expected.panels.size + 3..]
+    expect printed.size == entries.size
+    for at, (_, title, rows) in entries.sorted_by(entry => entry.0) {
+      lines = printed[at].lines()
+      expect lines[0] == "{at + 1}. {title}"
+      expect lines[2..].map(line => line.words().list().join(" ")) == rows
+    }
+
+    is_in_baseline = expected.panels.any(panel => panel.warnings.any(warning => {
+      warning.rows.all(row => trial.first <= row.minute <= trial.last)
+    }))
+
+    expect paragraphs[0].contains("\nCaution: ") == is_in_baseline
+  })
+}
+
+// A drawn panel's dividers, and each row's time, mark and notes.
+fn outline(paragraph: Str) -> List<Text> {
+  rows = paragraph.lines()[1..]
+  strip_start = rows.filter_map(row => row.find_bytes(" -----"))[0] + 1
+  rows.map(row => {
+    padded = row.pad_end(strip_start + 41)
+    mark = padded[strip_start..strip_start + 41].trim_chars(ascii_set(" -:|<>"))
+    "{padded.cut(' ').0} {mark} {padded[strip_start + 41..]}".words().list().join(" ")
+  })
+}
+
+fn mark_among(found: [Pattern]) -> Str {
+  if found.has(:high_outlier) or found.has(:low_outlier) { return "X" }
+  if found.has(:fall) { return "F" }
+  if found.has(:climb) { return "C" }
+  if found.is_empty() { "o" } else { "S" }
+}
+
+fn expected_outline(trial: Trial, minutes: [Int], panel: ModelPanel) -> List<Text> {
+  in_baseline = minutes.filter(now => trial.first <= now <= trial.last)
+  var rows = List<Text>()
+  for at, now in minutes {
+    if at > 0 and trial.changes.any(change => minutes[at - 1] < change <= now) {
+      rows.push("process change")
+    }
+
+    if now == in_baseline.first() { rows.push("baseline begins") }
+    around = panel.warnings.filter(warning => warning.start <= at < warning.end)
+    mark = if panel.points[at] is none { "" } else { mark_among(around.map(each => each.pattern)) }
+    notes = around.filter(warning => warning.start == at).map(warning => {
+      "{warning.pattern.title}{if warning.end > at + 1 { " begins" } else { "" }}"
+    })
+
+    rows.push("{minute(now)} {mark} {notes.join(", ")}".trim_end())
+    if now == in_baseline.last() { rows.push("baseline ends") }
+  }
+
+  rows
+}
+
+test "each warning's points are marked, with where it began" (chart: Chart, seed: u64)
+    with scenarios {
+  trial = Trial(chart, seed)
+  expected = Model(trial)
+  with_tool(() => {
+    paragraphs = paragraphs_for(trial)
+    for at, panel in expected.panels {
+      expect outline(paragraphs[1 + at]) == expected_outline(trial, expected.minutes, panel)
+    }
   })
 }
 

@@ -118,3 +118,7 @@ pub fn Trial.file(self) -> Text {
 
 pub fn Trial.dataset(self) -> Dataset { readings.parse(@file()) }
 pub fn Trial.period(self) -> Period { Period { first: minute(@first), last: minute(@last) } }
+
+pub fn Trial.options(self) -> Text {
+  "--baseline {@period()} {@changes.map(change => "--change {minute(change)}").join(" ")}"
+}
