@@ -255,6 +255,17 @@ test "a declared change ends a shift" with scenarios {
   })
 }
 
+test "the heading lists the changes in time order" with scenarios {
+  changes = "--change 2027-01-06 --change 2027-01-07 --change 2027-01-05"
+  with_tool(() => {
+    expect run_command("- {baseline} {changes}", input: weights([])).stdout.contains("""
+      Process change: 2027-01-05
+      Process change: 2027-01-06
+      Process change: 2027-01-07
+      """)
+  })
+}
+
 test "a baseline with a warning of its own gets a caution" with scenarios {
   input = weights(["20"])
   with_tool(() => {
