@@ -70,10 +70,12 @@ pub fn Panel.new(
     Warning { run, readings: samples[first..run.end].flat_map(sample => sample.readings) }
   })
 
+  // A warning is about a whole run, and a whole run is what its name says.
   prove every warning in warnings { is_as_named(slots, warning.run) } by {
     patterns.a_run_is_what_its_name_says(slots, warning.run)
   }
 
+  // A span that makes a pattern is in a whole run, and that run has a warning.
   prove every span: Run {
     if is_as_named(slots, span) and needs_warning(measure, span.pattern) {
       any warning in warnings { warning.run.covers(span) }

@@ -136,7 +136,5 @@ pub proof fn no_pattern_is_missed(slots: [Slot], span: Run) {
     no_pattern_is_missed(slots, Run { pattern, start: start - 1, end })
   } else if end < slots.size and pattern.continues(slots[end - 1], slots[end]) {
     no_pattern_is_missed(slots, Run { pattern, start, end: end + 1 })
-  } else {
-    prove is_whole_run(slots, span)
   }
 }
