@@ -44,20 +44,37 @@ Time runs down the page. These are parts of [the whole output](examples/fill-wei
 | Steady climb or fall | 6 or more points in a row that keep rising, or keep falling |
 
 ## What's proved
-- The center and the deviation behind the limits are worked out once, from the baseline period's
-  readings, and adding later readings anywhere in the file leaves those readings the same. A point's
-  limits come from that and its sample's size alone.
+The proofs start at the parsed readings and options, and end at the analysis that the report is
+written from. They don't rule out a panic.
+- The command analyzes the readings that it parsed, with the baseline and the changes that it was
+  given, and prints the report of that analysis. If the analysis is refused, it writes no report and
+  exits with 1.
+- The center and the deviation behind the limits are worked out once, from exactly the baseline
+  period's readings and the declared changes. Adding later readings anywhere in the file leaves those
+  readings the same. Every point's limits come from that one standard and its sample's size alone.
+- Grouping into samples loses no reading. The chart has all its panels, and each has a point for every
+  sample, except that there's no deviation of a single reading, and no moving range at the start or
+  across a change.
 - A warning holds all the readings of its run's samples, and no others. One about a moving range also
-  holds those of the sample before. Grouping into samples loses no reading.
+  holds those of the sample before.
 - No warning holds readings from both sides of a declared process change.
-- A baseline is refused for its size exactly when it has fewer than 20 samples.
-- Among the plotted points, each warning is a whole run of the pattern that it names, and every such
-  run gets a warning. The moving range and S panels are watched for outliers only.
+- Times with and without an offset are refused if they're mixed. Otherwise a baseline is refused for
+  its size exactly when it has fewer than 20 samples, and a longer one is charted if limits can be set
+  from it. That this fails only when there's no variation is just tested.
+- Among the plotted points, each warning is a whole run of the pattern that it names, as the table
+  above has it. Wherever points make a pattern, a warning takes them all in, and no point is reported
+  twice under one name. The moving range and S panels raise outliers only.
+
+## What's checked on every call
+Python gives one answer for each group, and leaves out a deviation for just the single readings.
+Nothing is proved about Python, including that it gives the same answer for the same readings.
 
 ## What's only tested
-Nothing is proved about Python, including that it gives the same answer for the same readings. The
-number of its answers is checked on every call. Its means and deviations, the plotted values, the
-choice of chart and the limits' formulas are tested, the last against published factors. So are
-reading the file and the options, that no warning comes twice, and all that's drawn and printed.
-On generated data, the tests compare the warnings with a slow search's, and check that later readings
-leave all six charts' limits as they were.
+- **The numbers:** Python's means and deviations, a sample's size, the plotted values, the choice of
+  chart and the limits' formulas, the last against published factors. On generated files for all six
+  charts, every panel's points, limits and warnings are compared with a plain model's
+  (src/model.tests). Another test checks that later readings leave the limits as they were.
+- **All that's drawn and printed.** Each chart has an example of its whole output. On generated files,
+  the readings listed under each warning, where it began, its marks and the caution are compared with
+  the model's.
+- **Reading** the file, the times and the options.
