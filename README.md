@@ -46,9 +46,9 @@ Time runs down the page. These are parts of [the whole output](examples/fill-wei
 ## What's proved
 The proofs start at the parsed readings and options, and end at the analysis that the report is
 written from. They don't rule out a panic.
-- The command analyzes the readings that it parsed, with the baseline and the changes that it was
-  given, and prints the report of that analysis. If the analysis is refused, it writes no report and
-  exits with 1.
+- An analysis gets the readings as they were parsed, and the baseline and the changes as they were
+  given. If the command then exits with 0, it has printed the report of that analysis. If the analysis
+  is refused, it writes no report and exits with 1.
 - The center and the deviation behind the limits are worked out once, from exactly the baseline
   period's readings and the declared changes. Adding later readings anywhere in the file leaves those
   readings the same. Every point's limits come from that one standard and its sample's size alone.
