@@ -63,6 +63,14 @@ test "warnings come in order, each with its pattern, start and readings" with sc
   })
 }
 
+test "an outlier that's barely past a limit gets the digits that show it" with scenarios {
+  with_tool(() => {
+    output = run_command("- {baseline}", input: weights(["13.16", "10.5", "7.84"])).stdout
+    expect output.contains("\n  13.160 is above the upper limit of 13.159\n")
+    expect output.contains("\n  7.840 is below the lower limit of 7.841\n")
+  })
+}
+
 test "a warning about a count says how much was inspected" with scenarios {
   input = file_of("defective,inspected", alternating("40,100"[..], "60,400"[..]) + ["50,100"])
   with_tool(() => {
