@@ -36,7 +36,8 @@
 - Fractional amounts that share a time are added up to 14 digits, so 0.1 and 0.2 are the size of 0.3.
 - No limit for a count or a spread is below zero, and none for defective units is above all of them.
 - A panel's heading, scale and decimal places go by the limits for the baseline's median sample size.
-  Of two in the middle, that's the larger.
+  Of two in the middle, that's the larger. A warning shows more places where it takes them to tell an
+  outlier from its limit.
 - A time is a date, YYYY-MM-DD, and optionally a time of day. A date alone is its midnight, but at the
   end of `--baseline` it takes in the whole day.
 - Either all times have a UTC offset, in the file and the options, or none do. Without offsets, the

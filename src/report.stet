@@ -79,11 +79,16 @@ fn describe(analysis: Analysis, panel: Panel, warning: Warning, scale: Scale) ->
 
 fn evidence(panel: Panel, run: Run, scale: Scale) -> Text {
   first = panel.slots[run.start].point else panic("a run has no empty slot")
-  value = scale.number(first.value)
   points = "{(run.end - run.start).with_noun("point")} in a row"
   match run.pattern {
-    :high_outlier => "{value} is above the upper limit of {scale.number(first.limits.upper)}"
-    :low_outlier => "{value} is below the lower limit of {scale.number(first.limits.lower)}"
+    :high_outlier => {
+      (value, limit) = scale.tell_apart(first.value, first.limits.upper)
+      "{value} is above the upper limit of {limit}"
+    }
+    :low_outlier => {
+      (value, limit) = scale.tell_apart(first.value, first.limits.lower)
+      "{value} is below the lower limit of {limit}"
+    }
     :shift_up => "{points} are above the center"
     :shift_down => "{points} are below the center"
     :climb => "{points} keep rising"
