@@ -284,6 +284,15 @@ test "a baseline with a warning of its own gets a caution" with scenarios {
   })
 }
 
+test "a baseline's climb still gets a caution when it goes on afterward" with scenarios {
+  climb: List<Str> = ["9", "9.5", "10", "10.5", "11", "11.5"]
+  with_tool(() => {
+    options = "- --baseline 2027-01-04T00:00..2027-01-04T00:25"
+    expect run_command(options, input: weights(climb)).stdout.contains("\nCaution: ")
+    expect run_command(options, input: weights(climb + ["12"])).stdout.contains("\nCaution: ")
+  })
+}
+
 test "data that can't be charted is refused" with scenarios {
   with_tool(() => {
     expect run_command("- --baseline 2027-01-04T00:01..2027-01-04", input: weights([])) == refusal(
