@@ -120,6 +120,18 @@ test "every panel's points, limits and warnings are the plain model's" (chart: C
   _ = check_against_model(Trial(chart, seed))
 }
 
+test "a baseline gets a caution just if it would raise a warning alone" (chart: Chart, seed: u64) {
+  // The baseline's ends slide along the file, so that they cut its runs at every place.
+  trial = Trial(chart, seed)
+  for step in 0..12 {
+    wider = Trial { ..trial, first: max(trial.first - 2 * step, 0), last: trial.last + 2 * step }
+    (period, changes) = (wider.period(), wider.changes.map(minute))
+    alone = analyze(wider.baseline_alone().dataset(), period, changes)
+    expect analyze(wider.dataset(), period, changes).has_warning_within_baseline()
+      == alone.panels.any(panel => not panel.warnings.is_empty())
+  }
+}
+
 test "the trials reach every warning that each chart can raise" {
   chart = each(Chart.all)
   var seen = Set<Text>()

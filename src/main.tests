@@ -193,11 +193,9 @@ test "each warning is printed once, with its start and just its readings" (chart
       expect lines[2..].map(line => line.words().list().join(" ")) == rows
     }
 
-    is_in_baseline = expected.panels.any(panel => panel.warnings.any(warning => {
-      warning.rows.all(row => trial.first <= row.minute <= trial.last)
-    }))
-
-    expect paragraphs[0].contains("\nCaution: ") == is_in_baseline
+    alone = Model(trial.baseline_alone())
+    expect paragraphs[0].contains("\nCaution: ")
+      == alone.panels.any(panel => not panel.warnings.is_empty())
   })
 }
 

@@ -116,6 +116,10 @@ pub fn Trial.file(self) -> Text {
   text
 }
 
+pub fn Trial.baseline_alone(self) -> Trial {
+  Trial { ..self, rows: @rows.filter(row => @first <= row.minute <= @last) }
+}
+
 pub fn Trial.dataset(self) -> Dataset { readings.parse(@file()) }
 pub fn Trial.period(self) -> Period { Period { first: minute(@first), last: minute(@last) } }
 
