@@ -22,8 +22,8 @@
 - A point exactly on a limit isn't an outlier. One exactly on the center ends a shift, and a tie ends
   a climb or a fall. Means are compared as decimals, so 0.1 and 0.2 tie with 0.15.
 - Every sample is charted and watched, including those in and before the baseline. A run may cross the
-  baseline's ends. A warning that's wholly within the baseline adds a caution to the heading, and its
-  readings still count toward the limits.
+  baseline's ends. If the baseline's own points make a pattern, even as part of a longer run, the
+  heading has a caution. Their readings still count toward the limits.
 - A sample at the very time of a change belongs to the new process. There's no moving range across a
   change, on the chart or in the limits.
 - A baseline with no variation, such as one with no defects, is refused.

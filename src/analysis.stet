@@ -83,12 +83,18 @@ pub fn analyze(dataset: Dataset, period: Period, changes: [Time]) -> Analysis {
   Analysis { kind, samples, changes, baseline, standard, panels }
 }
 
-// Whether some warning has only the baseline's readings, which suggests that things didn't run
-// well.
+// Whether the baseline's own points make a pattern, which suggests that things didn't run well.
+// They may be just a part of a run that begins before the baseline or goes on after it.
 pub fn Analysis.has_warning_within_baseline(self) -> Bool {
-  period = Period { first: @baseline.first_time(), last: @baseline.last_time() }
+  first = @samples.count(sample => sample.time.moment < @baseline.first_time().moment)
+  end = first + @baseline.samples.size
   @panels.any(panel => {
-    panel.warnings.any(warning => warning.readings.all(reading => period.has(reading.time)))
+    // The moving range at the baseline's first sample is made with a reading from before it.
+    start = if panel.measure is :moving_range { first + 1 } else { first }
+    panel.warnings.any(warning => {
+      run = warning.run
+      min(run.end, end) - max(run.start, start) >= run.pattern.min_points
+    })
   })
 }
 
