@@ -18,6 +18,12 @@ test "a spreadsheet's export is read, and its lines keep their numbers" {
     == "measurements: 2 2027-01-04 5/1, 5 2027-01-05 6/1"
 }
 
+test "columns that aren't used may share a name" {
+  expect outcome(
+    "time,{each("unit,value,unit", "Note,value,note", " ,value, ")}\n2027-01-04,g,5,C\n"
+  ) == "measurements: 2 2027-01-04 5/1"
+}
+
 test "a header that leaves any doubt is refused" {
   expect outcome(each("", "value\n")) == "the header has no column named time"
   expect outcome(each("time,weight\n", "time,value,defects\n"))
