@@ -24,6 +24,31 @@ test "columns that aren't used may share a name" {
   ) == "measurements: 2 2027-01-04 5/1"
 }
 
+// A column that's put in at some place, with one of a few names so that they often repeat.
+data Extra { place: u8, name: u8, cell: Text }
+
+test "other columns make no difference, whatever they're called or hold" (extras: List<Extra>) {
+  var columns: List<(Text, Text)> = [("time", "2027-01-04"), ("defects", "7"), ("inspected", "2")]
+  for extra in extras {
+    name = ["note", "Note", "", " ", "times"][extra.name % 5]
+    quoted = "\"{extra.cell.replace("\"", "\"\"")}\""
+    columns.insert(Int(extra.place) % (columns.size + 1), (name, quoted))
+  }
+
+  file = "{columns.map(column => column.0).join(",")}\n{columns.map(column => column.1).join(",")}"
+  expect outcome(file) == "defects: 2 2027-01-04 7/2"
+}
+
+test "a row needs a cell for each column, so a decimal comma can't cut a number short" {
+  expect outcome("time,value,note\n2027-01-04,1,a\n2027-01-05,{each("5", "5,5,a", "5,5,")}\n")
+    == "a row has a different number of cells than the header, on line 3"
+}
+
+test "a column that's used can't be there twice" {
+  expect outcome("time,defects,inspected,{each("time", "Defects", "inspected ")}\n2027-01-04,1,1,1")
+    == "two columns have the same name, on line 1"
+}
+
 test "a header that leaves any doubt is refused" {
   expect outcome(each("", "value\n")) == "the header has no column named time"
   expect outcome(each("time,weight\n", "time,value,defects\n"))
