@@ -42,7 +42,7 @@
   end of `--baseline` it takes in the whole day.
 - Either all times have a UTC offset, in the file and the options, or none do. Without offsets, the
   hour that repeats when clocks go back can't be told from the first one.
-- Rows may be in any order. Column names may be in any case, and other columns are ignored. One bad or
-  empty cell refuses the whole file, with its line.
+- Rows may be in any order. Column names may be in any case, and other columns are ignored, even if
+  they share a name. One bad or empty cell refuses the whole file, with its line.
 - So that the arithmetic stays finite and exact, a measurement is within ±1e100, a count is at most
   1e15, and an amount inspected for defects is from 1e-100 to 1e100.

@@ -61,17 +61,28 @@ pub BadData is Shown {
   }
 }
 
-fn cell(row: csv.Reader, column: Str) -> Str {
-  (row.get(column) else fail BadData.missing_column(column)).trim()
+// `csv.named_reader` would refuse any repeated name, even among the columns that aren't used.
+data Header { line: Size, names: List<Text> }
+data Row { header: read Header, line: Size, cells: [Text] }
+
+fn cell(row: Row, column: Str) -> Str {
+  Header { line, names } = row.header
+  at = names.find(column) else fail BadData.missing_column(column)
+  if names[at + 1..].has(column) { fail csv.ParseError { line, kind: :duplicate_column } }
+  row.cells[at].trim()
 }
 
-fn number_in(row: csv.Reader, column: Str, expected: Number) -> F64 {
+fn number_in(row: Row, column: Str, expected: Number) -> F64 {
   text = cell(row, column)
   if text.to_float() is some(number) and expected.allows(number) { return number }
   fail BadData.bad_cell(row.line, column, text, expected.description)
 }
 
-fn parse_row(row: csv.Reader, kind: Kind) -> Reading {
+fn parse_row(row: Row, kind: Kind) -> Reading {
+  if row.cells.size != row.header.names.size {
+    fail csv.ParseError { line: row.line, kind: :wrong_cell_count }
+  }
+
   written = cell(row, "time")
   time = Time.read(written)
     else fail BadData.bad_cell(row.line, "time", written, "written like 2027-01-04 08:30")
@@ -79,7 +90,7 @@ fn parse_row(row: csv.Reader, kind: Kind) -> Reading {
   value = number_in(row, kind.column, if kind is :measurements { :measurement } else { :count })
   units = match kind {
     :defectives => number_in(row, "inspected", :unit_count)
-    :defects if row.names.has("inspected") => number_in(row, "inspected", :amount)
+    :defects if row.header.names.has("inspected") => number_in(row, "inspected", :amount)
     :defects | :measurements => 1.0
   }
 
@@ -88,12 +99,16 @@ fn parse_row(row: csv.Reader, kind: Kind) -> Reading {
 }
 
 pub fn parse(bytes: [u8]) -> Dataset {
-  var rows = csv.named_reader(bytes.utf8() else fail BadData.not_utf8, ',')
-  rows.rename_columns(name => name.trim().lower_ascii())
-  if not rows.names.has("time") { fail BadData.missing_column("time") }
-  [kind] = Kind.all.filter(known => rows.names.has(known.column)) else fail BadData.unclear_kind
+  var rows = csv.reader(bytes.utf8() else fail BadData.not_utf8, ',')
+  if not rows.next() { fail BadData.missing_column("time") }
+  header = Header { line: rows.line, names: rows.row.map(name => name.trim().lower_ascii()) }
+  if not header.names.has("time") { fail BadData.missing_column("time") }
+  [kind] = Kind.all.filter(known => header.names.has(known.column)) else fail BadData.unclear_kind
 
   var readings = List<Reading>()
-  while rows.next() { readings.push(parse_row(rows, kind)) }
+  while rows.next() {
+    readings.push(parse_row(Row { header, line: rows.line, cells: rows.row }, kind))
+  }
+
   Dataset { kind, readings }
 }
