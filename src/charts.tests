@@ -34,3 +34,14 @@ test "samples have one size if their amounts add up to the same, in any order" {
 
   expect chart_of(:defects, readings) == :c
 }
+
+test "samples have one size if their amounts add up to the same, however large" {
+  var readings = List<Reading>()
+  for at, amounts in alternating<List<F64>>([1e23, 2e23], [3e23]) {
+    for units in amounts {
+      readings.push(Reading { line: 0, time: minute(at), value: 1.0, units })
+    }
+  }
+
+  expect chart_of(:defects, readings) == :c
+}
