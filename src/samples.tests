@@ -23,7 +23,7 @@ test "a sample at the time of a change is the first of the new process" {
 }
 
 type Digits = Int where 1 <= it <= 1_000_000_000
-type Exponent = Int where -100 <= it <= 0
+type Exponent = Int where -100 <= it <= 91
 
 test "amounts add up as they do on paper" (first: Digits, rest: List<Digits>, exponent: Exponent) {
   parts = [first] + rest
