@@ -33,7 +33,8 @@
   X-bar chart, a single reading has no point on the S panel.
 - On an np or c chart, a sample of another size is scaled to the baseline's size. A p chart is per 100
   units. Counts that share a time are added up. Without `inspected`, each row of defects is one unit.
-- Fractional amounts that share a time are added up to 14 digits, so 0.1 and 0.2 are the size of 0.3.
+- Amounts that share a time are added up to 14 digits, so 0.1 and 0.2 are the size of 0.3. Whole
+  amounts are added exactly, up to about 9e15.
 - No limit for a count or a spread is below zero, and none for defective units is above all of them.
 - A panel's heading, scale and decimal places go by the limits for the baseline's median sample size.
   Of two in the middle, that's the larger. A warning shows more places where it takes them to tell an

@@ -3,6 +3,9 @@ import math
 import ./readings { Reading }
 import ./times { Time }
 
+// Past 2^53, an F64 can't hold every whole number.
+const max_exact_whole = 9_007_199_254_740_992.0
+
 // The readings that were taken at one time.
 pub data Sample { time: Time, readings: List<Reading> }
 
@@ -11,7 +14,8 @@ pub fn Sample.units(self) -> F64 {
   if @readings is [only] { return only.units }
   amounts = @readings.map(reading => reading.units)
   total = math.exact_sum(amounts)
-  if amounts.all(amount => amount == amount.floor()) { total } else { as_on_paper(total) }
+  is_exact = total < max_exact_whole and amounts.all(amount => amount == amount.floor())
+  if is_exact { total } else { as_on_paper(total) }
 }
 
 // In binary, 0.1 and 0.2 add up to more than 0.3, and samples of one size would seem to vary.
