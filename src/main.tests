@@ -303,6 +303,20 @@ test "data that can't be charted is refused" with scenarios {
   })
 }
 
+test "a baseline that varies isn't told that it shows no variation at all" with scenarios {
+  with_tool(() => {
+    expect run_command(
+      "- {baseline}",
+      input: file_of("value", alternating("10;10"[..], "11;11"[..])),
+    ) == refusal("the baseline shows no variation within its groups to set limits from")
+
+    step = file_of("value", List.filled(10, "10"[..]) + List.filled(10, "11"[..]))
+    expect run_command("- {baseline} --change 2027-01-04T00:10", input: step) == refusal(
+      "the baseline shows no variation between samples of one process to set limits from"
+    )
+  })
+}
+
 test "times with and without an offset aren't mixed" with scenarios {
   mixed = refusal(
     "2027-01-04T01:00Z and 2027-01-04T00:00 can't be compared: "
