@@ -87,3 +87,41 @@ test "a baseline with no variation is refused" {
     every_minute,
   ) fails NoVariation {}
 }
+
+// Why the baseline is refused, if it is.
+fn refusal(kind: Kind, readings: [Reading], changes: [Time] = []) -> Text? {
+  _ = fitted(kind, readings, changes) catch e { return "{e}" }
+  none
+}
+
+fn lacks(is_refused: Bool, place: Str) -> Text? {
+  if is_refused { "the baseline shows no variation {place}to set limits from" } else { none }
+}
+
+type Place = Int where 0 <= it < 20
+type Places = List<Place> where it.size <= 3
+
+// The level goes up by one at each of `steps`.
+fn level_at(at: Int, steps: [Place]) -> F64 { F64(steps.count(step => step <= at)) }
+
+test "single readings are refused just if they only move at changes" (steps: Places, more: Places) {
+  changes = steps.first_items(each(0..=3)) + more
+  readings = measured(List.filled_by(20, at => [level_at(at, steps)]))
+  expect refusal(:measurements, readings, changes.map(at => minute(at)))
+    == lacks(steps.all(at => at == 0 or changes.has(at)), "between samples of one process ")
+}
+
+test "groups are refused just if none varies within itself" (steps: Places, uneven: Places) {
+  groups: List<List<F64>> = List.filled_by(20, at => {
+    [level_at(at, steps), level_at(at, steps) + if uneven.has(at) { 1.0 } else { 0.0 }]
+  })
+
+  expect refusal(:measurements, measured(groups)) == lacks(uneven.is_empty(), "within its groups ")
+}
+
+test "counts are refused just if there are none, or every unit is defective" (others: Places) {
+  (kind, usual) = (each(Kind.defectives, Kind.defects), each(0, 2, 5))
+  counts = List.filled_by(20, at => (if others.has(at) { 1 } else { usual }, 5))
+  is_flat = others.is_empty() and (usual == 0 or (usual == 5 and kind is :defectives))
+  expect refusal(kind, counted(counts)) == lacks(is_flat, "")
+}
