@@ -26,7 +26,9 @@
   heading has a caution. Their readings still count toward the limits.
 - A sample at the very time of a change belongs to the new process. There's no moving range across a
   change, on the chart or in the limits.
-- A baseline with no variation, such as one with no defects, is refused.
+- A baseline is refused if its limits would have no width: if single readings never move except at a
+  change, if no group varies within itself, if there are no defects, or if every unit is defective.
+  Counts that are merely all the same are charted.
 - Sigma comes from the mean moving range, or from the mean of the groups' deviations, each corrected
   for its size. Even small groups get an S chart, and there's no R chart.
 - On an individuals chart, a stray group is plotted as its mean, with a single reading's limits. On an

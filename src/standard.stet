@@ -17,10 +17,19 @@ pub type Standard {
   pub readonly per: F64 = 1.0,  // a count is plotted as so many in this number of units
 }
 
-pub data NoVariation {}
+// The baseline lacks the variation that this chart's limits are set from, though it may have other.
+pub data NoVariation { chart: Chart }
 
 pub NoVariation is Shown {
-  fn text(self) -> Text { "the baseline shows no variation to set limits from" }
+  fn text(self) -> Text {
+    lacking = match @chart {
+      :individuals => "variation between samples of one process"
+      :means => "variation within its groups"
+      :np | :p | :c | :u => "variation"
+    }
+
+    "the baseline shows no {lacking} to set limits from"
+  }
 }
 
 // It can reach nothing but Python's statistics, so it has no way to see any other readings.
@@ -36,12 +45,12 @@ pub fn Standard.fit(kind: Kind, baseline: Baseline, changes: [Time]) -> Standard
   }
 
   // With no width between the limits, any variation at all would be called trouble.
-  if standard.sigma == 0.0 { fail NoVariation {} }
+  if standard.sigma == 0.0 { fail NoVariation { chart } }
   standard
 }
 
 fn fit_measurements(chart: Chart, samples: [Sample], sigmas: [F64]) -> Standard {
-  if sigmas.is_empty() { fail NoVariation {} }
+  if sigmas.is_empty() { fail NoVariation { chart } }
   center = stats.mean(samples.flat_map(measures.values_in))
   Standard { chart, center, sigma: stats.mean(sigmas) }
 }

@@ -75,17 +75,20 @@ test "a count that's exactly on a limit is within it" {
 }
 
 test "a baseline with no variation is refused" {
-  expect fitted(:measurements, measured(alternating([0.1], [0.1]))) fails NoVariation {}
-  expect fitted(:measurements, measured(alternating([1.0, 1.0], [2.0, 2.0]))) fails NoVariation {}
-  expect fitted(:defects, counted(alternating((0, 5), (0, 6)))) fails NoVariation {}
-  expect fitted(:defectives, counted(alternating((5, 5), (6, 6)))) fails NoVariation {}
+  expect fitted(:measurements, measured(alternating([0.1], [0.1]))) fails NoVariation { .. }
+  expect fitted(:measurements, measured(alternating([1.0, 1.0], [2.0, 2.0]))) fails NoVariation {
+    ..,
+  }
+
+  expect fitted(:defects, counted(alternating((0, 5), (0, 6)))) fails NoVariation { .. }
+  expect fitted(:defectives, counted(alternating((5, 5), (6, 6)))) fails NoVariation { .. }
 
   every_minute = List.filled_by(20, at => minute(at))
   expect fitted(
     :measurements,
     measured(alternating([1.0], [2.0])),
     every_minute,
-  ) fails NoVariation {}
+  ) fails NoVariation { .. }
 }
 
 // Why the baseline is refused, if it is.
