@@ -36,6 +36,8 @@ fn report_error(exit_code: u8, message: Str) -> u8 {
 }
 
 fn main() -> u8 {
+  claim before readings.parse(bytes) { last io.Reader.read_all returned all and bytes == all }
+
   // The analysis gets the readings as they were parsed, and the user's own baseline and changes.
   claim before analyze(dataset, period, changes) {
     (last readings.parse returned parsed and identical(dataset, parsed))
@@ -46,12 +48,18 @@ fn main() -> u8 {
 
   claim before report.write(analysis) { last analyze returned made and identical(analysis, made) }
 
+  // Apart from a request such as --help, which `cli.read` fails on, 0 means that there's a chart.
   claim if result == 0 {
-    analyze never called or (last report.write returned text and io.printed() == text.bytes)
+    cli.read<Options> failed _ or (last report.write returned text and io.printed() == text.bytes)
   }
 
   // What's refused gets no chart, and the exit code says so.
-  claim if analyze failed _ { result == 1 and report.write never called }
+  claim if readings.parse failed _ or analyze failed _ { result == 1 and report.write never called }
+
+  // Nothing else is refused.
+  claim if result == 1 {
+    cli.read<Options> failed _ or readings.parse failed _ or analyze failed _
+  }
 
   options = cli.read<Options>("spc", reject_repeats: true) catch e { return cli.report(e) }
   input = (io.reader_or_stdin(options.file.path()).read_all()) catch e {
