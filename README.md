@@ -28,7 +28,8 @@ Time runs down the page. These are parts of [the whole output](examples/fill-wei
 - `--baseline FROM..TO` includes both ends, and needs at least 20 samples.
 - `--change TIME` declares a process change, and may be repeated.
 - The exit code is 0 for a chart, with or without warnings, 1 for data that's refused, 2 for a wrong
-  option or a file that can't be read, and 3 if the output was lost.
+  option or a file that can't be read, and 3 if the chart couldn't be written. If a pipe's reader
+  stops early, as `head` does, it's 141.
 
 | Columns | The baseline's samples | Chart |
 |-|-|-|
@@ -44,11 +45,13 @@ Time runs down the page. These are parts of [the whole output](examples/fill-wei
 | Steady climb or fall | 6 or more points in a row that keep rising, or keep falling |
 
 ## What's proved
-The proofs start at the parsed readings and options, and end at the analysis that the report is
-written from. They don't rule out a panic.
-- An analysis gets the readings as they were parsed, and the baseline and the changes as they were
-  given. If the command then exits with 0, it has printed the report of that analysis. If the analysis
-  is refused, it writes no report and exits with 1.
+The proofs about the data start at the parsed readings and options, and end at the analysis that the
+report is written from. They don't rule out a panic.
+- All that was read is parsed. An analysis gets the readings as they were parsed, and the baseline and
+  the changes as they were given.
+- Once the options are accepted, the command exits with 0 only if it has printed the report of that
+  analysis. It exits with 1 exactly when the parsing or the analysis refuses the data, and then it
+  writes no report.
 - The center and the deviation behind the limits are worked out once, from exactly the baseline
   period's readings and the declared changes. Adding later readings anywhere in the file leaves those
   readings the same. Every point's limits come from that one standard and its sample's size alone.
@@ -59,8 +62,8 @@ written from. They don't rule out a panic.
   holds those of the sample before.
 - No warning holds readings from both sides of a declared process change.
 - Times with and without an offset are refused if they're mixed. Otherwise a baseline is refused for
-  its size exactly when it has fewer than 20 samples, and a longer one is charted if limits can be set
-  from it. That this fails only when there's no variation is just tested.
+  its size exactly when it has fewer than 20 samples, and any other is charted if limits can be set
+  from it. When they can be, which NOTES.md says, is only tested.
 - Among the plotted points, each warning is a whole run of the pattern that it names, as the table
   above has it. Wherever points make a pattern, a warning takes them all in, and no point is reported
   twice under one name. The moving range and S panels raise outliers only.
@@ -76,5 +79,6 @@ Nothing is proved about Python, including that it gives the same answer for the 
   (src/model.tests). Another test checks that later readings leave the limits as they were.
 - **All that's drawn and printed.** Each chart has an example of its whole output. On generated files,
   the readings listed under each warning, where it began, its marks and the caution are compared with
-  the model's.
+  the model's. Other tests check that an outlier's printed value is past its printed limit, however
+  close they are, and that the caution depends on the baseline's readings alone.
 - **Reading** the file, the times and the options.

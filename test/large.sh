@@ -15,3 +15,8 @@ grep -q '^2 warnings$' out
 grep -q '^  159,200 points in a row are above the center$' out
 grep -q '^2. Value: sustained shift up, began at 2027-01-04T00:00:00$' out
 [ "$(grep -c '^  line ' out)" = 400000 ]
+
+# A reader that stops early, as head does, ends the command quietly.
+{ "$PROGRAM" readings.csv --baseline 2027-01-01..2027-01-01 2> err || echo $? > code; } | head -n 1 > out
+[ "$(cat code)" = 141 ]
+[ ! -s err ]
