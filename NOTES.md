@@ -1,14 +1,28 @@
 # Notes
 
 ## Open questions
+- **Should a reading on an individuals chart be judged alone if another shares its time?** Here they're
+  plotted as their mean, against a single reading's limits, which can hide an outlier. With an upper
+  limit of 13.16, a 16 is reported, but a 16 and a 10 in one minute raise no warning. The hour that
+  repeats when clocks go back can make such pairs. The alternatives are to judge each reading against
+  the limits too, or to refuse the file.
+- **Are nine samples without a defect a shift, if defects are rare?** Here they are, since all are below
+  the center. So a steady line raises false alarms: at 0.3 defects a sample, about 9 in 10 files of 100
+  samples report a shift down, against 2 in 10 at 2 defects a sample. The alternatives are to ask for a
+  longer run there, or for larger samples.
 - **How few readings are too few?** The spec gives no number. A baseline needs 20 samples, the usual
-  textbook minimum. Readings that share a time are one sample, so 4 groups of 5 aren't enough.
+  textbook minimum. Readings that share a time are one sample, so 4 groups of 5 aren't enough. Changes
+  inside the baseline don't raise the number, though each takes away a moving range, so limits could
+  rest on just one. The alternative is to ask for 19 ranges.
 - **Does a process change call for new limits?** Here it only ends runs, even inside the baseline. To
-  judge the new process by its own limits, run the command again with a later baseline.
+  judge the new process by its own limits, run the command again with a later baseline. A baseline
+  that spans a change has one center for both processes, so if their levels are far apart, every point
+  is an outlier. The alternative is to refuse such a baseline.
 - **Which readings triggered a run that outlasts its minimum?** Here, all of it: a shift of 12 points
-  is one warning that lists the readings of all 12.
+  is one warning that lists the readings of all 12. The alternative is to list the first 9.
 - **What if a later sample has another size?** The baseline fixes the chart, its center and its
-  deviation, and with them the limits for every size. A sample is judged by the limits for its size.
+  deviation, and with them the limits for every size. A sample is judged by the limits for its size,
+  except on an individuals chart.
 
 ## Rules that must always hold
 1. Readings after the baseline never move its limits.
@@ -19,8 +33,8 @@
    began, and nothing else raises a warning.
 
 ## Other rules
-- A point exactly on a limit isn't an outlier. One exactly on the center ends a shift, and a tie ends
-  a climb or a fall. Means are compared as decimals, so 0.1 and 0.2 tie with 0.15.
+- A point that's on a limit, to about 15 digits, isn't an outlier. One exactly on the center ends a
+  shift, and a tie ends a climb or a fall. Means are compared as decimals, so 0.1 and 0.2 tie with 0.15.
 - Every sample is charted and watched, including those in and before the baseline. A run may cross the
   baseline's ends. If the baseline's own points make a pattern, even as part of a longer run, the
   heading has a caution. Their readings still count toward the limits.
@@ -42,7 +56,8 @@
   Of two in the middle, that's the larger. A warning shows more places where it takes them to tell an
   outlier from its limit.
 - A time is a date, YYYY-MM-DD, and optionally a time of day. A date alone is its midnight, but at the
-  end of `--baseline` it takes in the whole day.
+  end of `--baseline` it takes in the whole day. Times are compared to the microsecond, and second 60
+  is the start of the next minute.
 - Either all times have a UTC offset, in the file and the options, or none do. Without offsets, the
   hour that repeats when clocks go back can't be told from the first one.
 - Rows may be in any order. Column names may be in any case, and other columns are ignored, even if
