@@ -132,6 +132,14 @@ test "a baseline gets a caution just if it would raise a warning alone" (chart: 
   }
 }
 
+test "a jump into the baseline isn't held against it" {
+  readings = measured([[30.0]] + alternating([10.0], [11.0]))
+  period = Period { first: minute(1), last: minute(20) }
+  analysis = analyze(Dataset { kind: :measurements, readings }, period, [])
+  expect analysis.panels[1].warnings.map(warning => warning.run.start) == [1]
+  expect not analysis.has_warning_within_baseline()
+}
+
 test "the trials reach every warning that each chart can raise" {
   chart = each(Chart.all)
   var seen = Set<Text>()
