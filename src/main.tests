@@ -71,6 +71,56 @@ test "an outlier that's barely past a limit gets the digits that show it" with s
   })
 }
 
+test "a second reading in the same minute doesn't hide an outlier" with scenarios {
+  with_tool(() => {
+    output = run_command("- {baseline}", input: weights(["16;10"])).stdout
+    expect output.contains(
+      "\n2027-01-04T00:20  13.00         :           |          o:      X> high outlier\n"
+    )
+    expect output.cut_text("\n1 warning\n\n").1 == """
+      1. Value: high outlier, began at 2027-01-04T00:20
+        16.00 is above the upper limit of 13.16
+        line 22  2027-01-04T00:20  16
+
+      """
+  })
+}
+
+test "a sample gets an outlier for each limit, with just the readings beyond it" with scenarios {
+  with_tool(() => {
+    output = run_command("- {baseline}", input: weights(["14;6;10;16", "13;9", "20;14"])).stdout
+    expect output.contains("""
+      2027-01-04T00:20  11.50 X       :           |    o      :      X> high outlier, low outlier
+      2027-01-04T00:21  11.00         :           | o         :
+      2027-01-04T00:22  17.00         :           |           :      X> high outlier
+
+      """)
+    expect output.cut_text("\n4 warnings\n\n").1 == """
+      1. Value: high outlier, began at 2027-01-04T00:20
+        16.00 is above the upper limit of 13.16
+        line 22  2027-01-04T00:20  14
+        line 25  2027-01-04T00:20  16
+
+      2. Value: low outlier, began at 2027-01-04T00:20
+        6.00 is below the lower limit of 7.84
+        line 23  2027-01-04T00:20  6
+
+      3. Value: high outlier, began at 2027-01-04T00:22
+        20.00 is above the upper limit of 13.16
+        line 28  2027-01-04T00:22  20
+        line 29  2027-01-04T00:22  14
+
+      4. Moving range: high outlier, began at 2027-01-04T00:22
+        6.00 is above the upper limit of 3.27
+        line 26  2027-01-04T00:21  13
+        line 27  2027-01-04T00:21  9
+        line 28  2027-01-04T00:22  20
+        line 29  2027-01-04T00:22  14
+
+      """
+  })
+}
+
 test "a warning about a count says how much was inspected" with scenarios {
   input = file_of("defective,inspected", alternating("40,100"[..], "60,400"[..]) + ["50,100"])
   with_tool(() => {
