@@ -1,6 +1,6 @@
 // Takes a file's readings through every step: baseline, standard, points and warnings.
 import ./baseline { Baseline, TooFewSamples, samples_during }
-import ./panels { Panel, has_its_readings, is_on_one_side, is_plot_of }
+import ./panels { Panel, has_its_readings, is_on_one_side, is_plot_of, lists_just_outliers }
 import ./readings { Dataset, Kind, Reading }
 import ./samples { Sample, group }
 import ./standard { Standard }
@@ -57,6 +57,10 @@ pub fn analyze(dataset: Dataset, period: Period, changes: [Time]) -> Analysis {
             and every change in changes { is_on_one_side(warning.readings, change) }
         }
     }
+  }
+
+  claim if succeeds and result.standard.chart is :individuals {
+    lists_just_outliers(result.panels[0].warnings, result.samples, result.standard)
   }
 
   // Mixed clocks and a short baseline are refused. Anything else is charted, if it can be fitted.

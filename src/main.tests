@@ -2,8 +2,8 @@
 import server/scenarios { CommandResult, run_command }
 import ./charts { Chart }
 import ./helpers { alternating, minute }
-import ./model { Model, ModelPanel }
-import ./patterns { Pattern }
+import ./model { Model, ModelPanel, ModelWarning }
+import ./patterns { Limits, Pattern, Point }
 import ./trials { Row, Trial, decimal }
 
 const baseline = "--baseline 2027-01-04T00:00..2027-01-04T00:19"
@@ -249,14 +249,19 @@ test "each warning is printed once, with its start and just its readings" (chart
   })
 }
 
-// A drawn panel's dividers, and each row's time, mark and notes.
-fn outline(paragraph: Str) -> List<Text> {
+// A drawn panel's dividers, and each row's time, marks and notes.
+fn outline(paragraph: Str, has_columns: Bool) -> List<Text> {
   rows = paragraph.lines()[1..]
   strip_start = rows.filter_map(row => row.find_bytes(" -----"))[0] + 1
   rows.map(row => {
     padded = row.pad_end(strip_start + 41)
-    mark = padded[strip_start..strip_start + 41].trim_chars(ascii_set(" -:|<>"))
-    "{padded.cut(' ').0} {mark} {padded[strip_start + 41..]}".words().list().join(" ")
+    var marks = ""
+    for column, cell in padded[strip_start..strip_start + 41].bytes {
+      if " -:|<>".has(cell) { continue }
+      marks.add(if has_columns { " {Char(cell)}@{column}" } else { "{Char(cell)}" })
+    }
+
+    "{padded.cut(' ').0} {marks} {padded[strip_start + 41..]}".words().list().join(" ")
   })
 }
 
@@ -267,7 +272,42 @@ fn mark_among(found: [Pattern]) -> Str {
   if found.is_empty() { "o" } else { "S" }
 }
 
-fn expected_outline(trial: Trial, minutes: [Int], panel: ModelPanel) -> List<Text> {
+// An individuals chart has its center in column 20, and its limits in 8 and 32, of 0 to 40.
+fn column_of(value: F64, limits: Limits) -> Int {
+  offset = 12.0 * (value - limits.center) / (limits.upper - limits.center)
+  least = if offset.abs() > 12.0 { 13 } else if offset.abs() > 1e-6 { 1 } else { 0 }
+  distance = max(offset.abs().round().to_int_clamped(0, 21), least)
+  if offset < 0.0 { 20 - distance } else { 20 + distance }
+}
+
+// The mean has the mark of its runs, and an X at each outlier's farthest reading goes over it.
+fn marks_with_columns(point: Point, around: [ModelWarning]) -> Text {
+  runs = around.map(each => each.pattern).filter(each => each is not :high_outlier | :low_outlier)
+  var marks: List<(Str, F64)> = [(mark_among(runs), point.value)]
+  for warning in around {
+    values = warning.rows.map(row => F64(row.value) / 10.0).sorted()
+    if warning.pattern is :high_outlier { marks.push(("X", values[values.size - 1])) }
+    if warning.pattern is :low_outlier { marks.push(("X", values[0])) }
+  }
+
+  var cells = List.filled(41, ""[..])
+  for (mark, value) in marks {
+    match column_of(value, point.limits) {
+      -1 => (cells[0], cells[1]) = ("", mark)
+      41 => (cells[39], cells[40]) = (mark, "")
+      column => cells[column] = mark
+    }
+  }
+
+  List.filled_by(41, at => "{cells[at]}@{at}").filter(cell => not cell.starts_with("@")).join(" ")
+}
+
+fn expected_outline(
+  trial: Trial,
+  minutes: [Int],
+  panel: ModelPanel,
+  has_columns: Bool,
+) -> List<Text> {
   in_baseline = minutes.filter(now => trial.first <= now <= trial.last)
   var rows = List<Text>()
   for at, now in minutes {
@@ -277,7 +317,12 @@ fn expected_outline(trial: Trial, minutes: [Int], panel: ModelPanel) -> List<Tex
 
     if now == in_baseline.first() { rows.push("baseline begins") }
     around = panel.warnings.filter(warning => warning.start <= at < warning.end)
-    mark = if panel.points[at] is none { "" } else { mark_among(around.map(each => each.pattern)) }
+    mark: Text = match panel.points[at] {
+      none => ""
+      some(point) if has_columns => marks_with_columns(point, around)
+      some(_) => mark_among(around.map(each => each.pattern))
+    }
+
     notes = around.filter(warning => warning.start == at).map(warning => {
       "{warning.pattern.title}{if warning.end > at + 1 { " begins" } else { "" }}"
     })
@@ -296,7 +341,9 @@ test "each warning's points are marked, with where it began" (chart: Chart, seed
   with_tool(() => {
     paragraphs = paragraphs_for(trial)
     for at, panel in expected.panels {
-      expect outline(paragraphs[1 + at]) == expected_outline(trial, expected.minutes, panel)
+      has_columns = expected.chart is :individuals and panel.measure is :level
+      expect outline(paragraphs[1 + at], has_columns)
+        == expected_outline(trial, expected.minutes, panel, has_columns)
     }
   })
 }

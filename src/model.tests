@@ -33,7 +33,13 @@ pub fn Model.new(trial: Trial) -> Model {
 
   if chart is :means { plots.push((:deviation, deviations(groups, baseline))) }
   panels = plots.map(((measure, points)) => {
-    ModelPanel { measure, points, warnings: search(measure, points, groups, trial.changes) }
+    var warnings = search(measure, points, groups, trial.changes)
+    if chart is :individuals and measure is :level {
+      warnings.retain(warning => warning.pattern is not :high_outlier | :low_outlier)
+      warnings = outlying_rows(points, groups) + warnings
+    }
+
+    ModelPanel { measure, points, warnings }
   })
 
   Model { chart, minutes, panels }
@@ -172,6 +178,22 @@ fn search(
       first = if measure is :moving_range { start - 1 } else { start }
       rows = groups[first..end].flat_map(group => group)
       warnings.push(ModelWarning { pattern, start, end, rows })
+    }
+  }
+
+  warnings
+}
+
+// On an individuals chart, each row is held against the limits by itself.
+fn outlying_rows(points: [Point?], groups: [Group]) -> List<ModelWarning> {
+  var warnings = List<ModelWarning>()
+  for pattern in [Pattern.high_outlier, Pattern.low_outlier] {
+    for at, group in groups {
+      point = points[at] else panic("every sample has a level")
+      rows = group.filter(row => fits(pattern, [Point { ..point, value: per_unit([row]) }]))
+      if not rows.is_empty() {
+        warnings.push(ModelWarning { pattern, start: at, end: at + 1, rows })
+      }
     }
   }
 

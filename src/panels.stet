@@ -1,7 +1,7 @@
 // Plots one measure of every sample against the standard, and raises its warnings.
 import ./charts { Measure }
 import ./measures
-import ./patterns { Pattern, Point, Run, Slot, find_runs, is_as_named, is_whole_run }
+import ./patterns { Limits, Pattern, Point, Run, Slot, find_runs, is_as_named, is_whole_run }
 import ./readings { Reading }
 import ./samples { Sample, follows_change, has_change_before, is_timeline }
 import ./standard { Standard }
@@ -56,6 +56,10 @@ pub fn Panel.new(
   }
 
   claim every warning in result.warnings { has_its_readings(warning, measure, samples) }
+
+  claim if standard.chart is :individuals and measure is :level {
+    lists_just_outliers(result.warnings, samples, standard)
+  }
 
   // No warning has readings from both sides of a process change.
   claim every warning in result.warnings {
@@ -169,6 +173,34 @@ pub spec fn has_its_readings(warning: Warning, measure: Measure, samples: [Sampl
   first = if measure is :moving_range { start - 1 } else { start }
   0 <= first < end <= samples.size
     and identical(warning.readings, samples[first..end].flat_map(sample => sample.readings))
+}
+
+// Every reading that's beyond a single reading's limit is listed as that outlier, and no other is.
+pub spec fn lists_just_outliers(
+  warnings: [Warning],
+  samples: [Sample],
+  standard: Standard,
+) -> Bool {
+  opaque
+  Limits { lower, upper, .. } = standard.limits(:level, 1.0)
+  (every sample in samples {
+    every reading in sample.readings {
+      (if reading.value > upper { is_listed(reading, :high_outlier, warnings) })
+        and if reading.value < lower { is_listed(reading, :low_outlier, warnings) }
+    }
+  })
+    and every warning in warnings {
+      every reading in warning.readings {
+        (if warning.run.pattern is :high_outlier { reading.value > upper })
+          and if warning.run.pattern is :low_outlier { reading.value < lower }
+      }
+    }
+}
+
+spec fn is_listed(reading: Reading, pattern: Pattern, warnings: [Warning]) -> Bool {
+  any warning in warnings {
+    warning.run.pattern == pattern and any listed in warning.readings { identical(listed, reading) }
+  }
 }
 
 pub spec fn is_on_one_side(readings: [Reading], change: Time) -> Bool {
