@@ -1,11 +1,6 @@
 # Notes
 
 ## Open questions
-- **Should a reading on an individuals chart be judged alone if another shares its time?** Here they're
-  plotted as their mean, against a single reading's limits, which can hide an outlier. With an upper
-  limit of 13.16, a 16 is reported, but a 16 and a 10 in one minute raise no warning. The hour that
-  repeats when clocks go back can make such pairs. The alternatives are to judge each reading against
-  the limits too, or to refuse the file.
 - **Are nine samples without a defect a shift, if defects are rare?** Here they are, since all are below
   the center. So a steady line raises false alarms: at 0.3 defects a sample, about 9 in 10 files of 100
   samples report a shift down, against 2 in 10 at 2 defects a sample. The alternatives are to ask for a
@@ -31,6 +26,8 @@
 4. A baseline with too few readings is refused.
 5. Every outlier, sustained shift and steady climb is reported once, under its name and from where it
    began, and nothing else raises a warning.
+6. On an individuals chart, every reading beyond a limit is listed in an outlier warning of the Value
+   panel, and no other reading is.
 
 ## Other rules
 - A point that's on a limit, to about 15 digits, isn't an outlier. One exactly on the center ends a
@@ -45,8 +42,12 @@
   Counts that are merely all the same are charted.
 - Sigma comes from the mean moving range, or from the mean of the groups' deviations, each corrected
   for its size. Even small groups get an S chart, and there's no R chart.
-- On an individuals chart, a stray group is plotted as its mean, with a single reading's limits. On an
-  X-bar chart, a single reading has no point on the S panel.
+- On an individuals chart, a stray group has a single reading's limits. It gets one outlier for each
+  limit that any of its readings is beyond, the high one first. That warning lists just those readings,
+  in the file's order, and its sentence gives the farthest. The row gives the mean and draws it as o,
+  S, C or F, and an X at each such farthest reading covers whatever is there. Limits, moving ranges,
+  shifts, climbs and falls go by the means, and their warnings list whole samples.
+- On an X-bar chart, a single reading has no point on the S panel.
 - On an np or c chart, a sample of another size is scaled to the baseline's size. A p chart is per 100
   units. Counts that share a time are added up. Without `inspected`, each row of defects is one unit.
 - Amounts that share a time are added up to 14 digits, so 0.1 and 0.2 are the size of 0.3. Whole

@@ -40,7 +40,7 @@ Time runs down the page. These are parts of [the whole output](examples/fill-wei
 
 | Warning | Pattern |
 |-|-|
-| High or low outlier | A point beyond a three-sigma limit |
+| High or low outlier | A point beyond a three-sigma limit. On an individuals chart, any reading beyond one |
 | Sustained shift up or down | 9 or more points in a row on one side of the center |
 | Steady climb or fall | 6 or more points in a row that keep rising, or keep falling |
 
@@ -59,7 +59,9 @@ report is written from. They don't rule out a panic.
   sample, except that there's no deviation of a single reading, and no moving range at the start or
   across a change.
 - A warning holds all the readings of its run's samples, and no others. One about a moving range also
-  holds those of the sample before.
+  holds those of the sample before, and an outlier on an individuals chart's Value panel holds just
+  those that are beyond its limit.
+- On an individuals chart, every reading beyond a limit is in such a warning, and no other reading is.
 - No warning holds readings from both sides of a declared process change.
 - Times with and without an offset are refused if they're mixed. Otherwise a baseline is refused for
   its size exactly when it has fewer than 20 samples, and any other is charted if limits can be set

@@ -53,7 +53,7 @@ pub fn analyze(dataset: Dataset, period: Period, changes: [Time]) -> Analysis {
     every panel in result.panels {
       is_plot_of(panel.slots, result.standard, panel.measure, result.samples, changes)
         and every warning in panel.warnings {
-          has_its_readings(warning, panel.measure, result.samples)
+          has_its_readings(warning, result.standard, panel.measure, result.samples)
             and every change in changes { is_on_one_side(warning.readings, change) }
         }
     }

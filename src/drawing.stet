@@ -2,7 +2,7 @@
 // label.
 import ./analysis { Analysis }
 import ./panels { Panel }
-import ./patterns { Pattern, Point }
+import ./patterns { Limits, Pattern, Point }
 import ./scale { Scale, width }
 
 pub const legend = """
@@ -10,17 +10,17 @@ pub const legend = """
        X outlier   S sustained shift   C steady climb   F steady fall
   """
 
-// A point that's in several patterns gets the last of these.
+// A point that's in several runs gets the last of these.
 table Mark | symbol: Ascii {
   ordinary | 'o'
   shift    | 'S'
   climb    | 'C'
   fall     | 'F'
-  outlier  | 'X'
 }
 
-table mark_of(pattern: Pattern) -> Mark {
-  :high_outlier or :low_outlier => :outlier
+// An outlier has no mark, since its X is drawn apart from the point's value.
+table mark_of(pattern: Pattern) -> Mark? {
+  :high_outlier or :low_outlier => none
   :shift_up or :shift_down      => :shift
   :climb                        => :climb
   :fall                         => :fall
@@ -32,9 +32,13 @@ fn annotate(panel: Panel) -> List<Annotation> {
   var annotations = List.filled(panel.slots.size, Annotation {})
   for warning in panel.warnings {
     run = warning.run
-    mark = mark_of(run.pattern)
     title = run.pattern.title
-    annotations[run.start].notes.push(if mark is :outlier { title } else { "{title} begins" })
+    mark = mark_of(run.pattern) else {
+      annotations[run.start].notes.push(title)
+      continue
+    }
+
+    annotations[run.start].notes.push("{title} begins")
     for edit annotation in annotations[run.start..run.end] {
       if Int(mark) > Int(annotation.mark) { annotation.mark = mark }
     }
@@ -82,25 +86,37 @@ fn widest(texts: [Text]) -> Int {
 
 fn divider(margin: Int, label: Str) -> Text { "{" ".repeat(margin)} {"-".repeat(width)} {label}\n" }
 
-// One point, among its own limits.
+// One point, among its own limits. An X covers whatever is under it.
 fn strip(point: Point, mark: Mark, scale: Scale) -> Text {
+  Point { value, lowest, highest, limits } = point
   var cells: [Ascii; width] = [' '; width]
-  put(edit cells, scale.column(point.limits.lower), ':')
-  put(edit cells, scale.column(point.limits.upper), ':')
-  put(edit cells, scale.column(point.limits.center), '|')
+  put(edit cells, scale.column(limits.lower), ':')
+  put(edit cells, scale.column(limits.upper), ':')
+  put(edit cells, scale.column(limits.center), '|')
 
-  column = point_column(point, scale)
-  if column < 0 {
-    cells[0] = '<'
-    cells[1] = mark.symbol
-  } else if column >= width {
-    cells[width - 2] = mark.symbol
-    cells[width - 1] = '>'
-  } else {
-    cells[column] = mark.symbol
+  put_value(edit cells, value_column(value, limits, scale), mark.symbol)
+  if highest > limits.upper {
+    put_value(edit cells, value_column(highest, limits, scale), 'X')
+  }
+
+  if lowest < limits.lower {
+    put_value(edit cells, value_column(lowest, limits, scale), 'X')
   }
 
   cells.as_str()
+}
+
+// A value that's off the scale is drawn at its edge.
+fn put_value(edit cells: [Ascii; width], column: Int, symbol: Ascii) {
+  if column < 0 {
+    cells[0] = '<'
+    cells[1] = symbol
+  } else if column >= width {
+    cells[width - 2] = symbol
+    cells[width - 1] = '>'
+  } else {
+    cells[column] = symbol
+  }
 }
 
 // The limits of an unusually small sample may be off the scale.
@@ -108,10 +124,9 @@ fn put(edit cells: [Ascii], column: Int, symbol: Ascii) {
   if 0 <= column < cells.size { cells[column] = symbol }
 }
 
-// A point that's past a line is drawn past it, however close, so that the picture bears out its
+// A value that's past a line is drawn past it, however close, so that the picture bears out its
 // warning.
-fn point_column(point: Point, scale: Scale) -> Int {
-  Point { value, limits } = point
+fn value_column(value: F64, limits: Limits, scale: Scale) -> Int {
   var column = scale.column(value)
   for line in [limits.center, limits.upper] {
     if value > line { column = max(column, scale.column(line) + 1) }

@@ -63,6 +63,14 @@ test "warnings come in order, each with its pattern, start and readings" with sc
   })
 }
 
+test "an outlier's sentence gives its farthest reading" with scenarios {
+  with_tool(() => {
+    output = run_command("- {baseline}", input: weights(["7;5;6;14;17;15"])).stdout
+    expect output.contains("\n  17.00 is above the upper limit of 13.16\n")
+    expect output.contains("\n  5.00 is below the lower limit of 7.84\n")
+  })
+}
+
 test "an outlier that's barely past a limit gets the digits that show it" with scenarios {
   with_tool(() => {
     output = run_command("- {baseline}", input: weights(["13.16", "10.5", "7.84"])).stdout

@@ -1,4 +1,4 @@
-// The numbers that a chart can plot. Each function gives one for every sample.
+// The numbers that a chart can plot. A function that takes samples gives one for each.
 import ./samples { Sample, follows_change, has_change_before }
 import ./stats { Stats, Tally }
 import ./times { Time }
@@ -7,6 +7,29 @@ pub fn values_in(sample: Sample) -> List<F64> { sample.readings.map(reading => r
 
 pub fn tallies_in(sample: Sample) -> List<Tally> {
   sample.readings.map(reading => Tally { count: reading.value, units: reading.units })
+}
+
+// The sample's lowest and highest readings.
+pub fn extremes(sample: Sample) -> (F64, F64) {
+  claim every limit: F64 {
+    (result.0 < limit) == (any reading in sample.readings { reading.value < limit })
+      and (result.1 > limit) == any reading in sample.readings { reading.value > limit }
+  }
+
+  var lowest = F64.infinity(), highest = -F64.infinity()
+  for at, reading in sample.readings {
+    invariant every seen in sample.readings[..at] {
+      not (seen.value < lowest or seen.value > highest)
+    }
+
+    invariant lowest == F64.infinity() or any seen in sample.readings { seen.value == lowest }
+    invariant highest == -F64.infinity() or any seen in sample.readings { seen.value == highest }
+
+    if reading.value < lowest { lowest = reading.value }
+    if reading.value > highest { highest = reading.value }
+  }
+
+  (lowest, highest)
 }
 
 pub fn means(samples: [Sample]) -> List<F64> { Stats.means(samples.map(values_in)) }

@@ -100,14 +100,14 @@ fn levels(chart: Chart, groups: [Group], baseline: [Group], changes: [Int]) -> L
     if chart is :np | :p | :c | :u { lower = max(lower, 0.0) }
     if chart is :np | :p { upper = min(upper, 1.0) }
     limits = Limits { lower: lower * per, center: center * per, upper: upper * per }
-    some(Point { value: per_unit(group) * per, limits })
+    some(Point(per_unit(group) * per, limits))
   })
 }
 
 fn ranges(groups: [Group], baseline: [Group], changes: [Int]) -> List<Point?> {
   center = mean_step(baseline, changes)
   limits = Limits { lower: 0.0, center, upper: center * (1.0 + 3.0 * (pi / 2.0 - 1.0).sqrt()) }
-  steps(groups, changes).map(step => step.map(value => Point { value, limits }))
+  steps(groups, changes).map(step => step.map(value => Point(value, limits)))
 }
 
 fn deviations(groups: [Group], baseline: [Group]) -> List<Point?> {
@@ -116,7 +116,7 @@ fn deviations(groups: [Group], baseline: [Group]) -> List<Point?> {
     center = sigma_within(baseline) * c4(group.size)
     reach = 3.0 * center * (1.0 / c4(group.size).powi(2) - 1.0).sqrt()
     limits = Limits { lower: max(center - reach, 0.0), center, upper: center + reach }
-    some(Point { value: deviation(group), limits })
+    some(Point(deviation(group), limits))
   })
 }
 
@@ -190,7 +190,7 @@ fn outlying_rows(points: [Point?], groups: [Group]) -> List<ModelWarning> {
   for pattern in [Pattern.high_outlier, Pattern.low_outlier] {
     for at, group in groups {
       point = points[at] else panic("every sample has a level")
-      rows = group.filter(row => fits(pattern, [Point { ..point, value: per_unit([row]) }]))
+      rows = group.filter(row => fits(pattern, [Point(per_unit([row]), point.limits)]))
       if not rows.is_empty() {
         warnings.push(ModelWarning { pattern, start: at, end: at + 1, rows })
       }

@@ -55,7 +55,7 @@ pub fn Panel.new(
     }
   }
 
-  claim every warning in result.warnings { has_its_readings(warning, measure, samples) }
+  claim every warning in result.warnings { has_its_readings(warning, standard, measure, samples) }
 
   claim if standard.chart is :individuals and measure is :level {
     lists_just_outliers(result.warnings, samples, standard)
@@ -71,7 +71,7 @@ pub fn Panel.new(
     first = first_sample(measure, run)
     proof run_spans_no_change(slots, standard, measure, samples, changes, run)
     proof stays_on_one_side(samples, first, run.end, changes)
-    Warning { run, readings: samples[first..run.end].flat_map(sample => sample.readings) }
+    Warning { run, readings: triggers(standard, measure, run.pattern, samples[first..run.end]) }
   })
 
   // A warning is about a whole run, and a whole run is what its name says.
@@ -86,6 +86,12 @@ pub fn Panel.new(
     }
   } by {
     patterns.no_pattern_is_missed(slots, span)
+  }
+
+  prove if standard.chart is :individuals and measure is :level {
+    lists_just_outliers(warnings, samples, standard)
+  } by {
+    no_reading_is_hidden(warnings, slots, standard, samples, changes)
   }
 
   Panel { measure, slots, warnings }
@@ -109,11 +115,43 @@ pub spec fn is_plot_of(
     }
 
     slot.follows_change == has_change_before(samples, at, changes) and match slot.point {
-      some(point) =>
-        has_point and identical(point.limits, standard.limits(measure, samples[at].units()))
+      some(point) => has_point
+        and identical(point.limits, standard.limits(measure, samples[at].units()))
+        and has_its_extremes(point, standard, measure, samples[at])
       none => not has_point
     }
   }
+}
+
+// On an individuals chart, a point is beyond a limit if any of its readings is. Any other point
+// goes by its value.
+spec fn has_its_extremes(
+  point: Point,
+  standard: Standard,
+  measure: Measure,
+  sample: Sample,
+) -> Bool {
+  Point { value, lowest, highest, limits } = point
+  if standard.chart is :individuals and measure is :level {
+    (lowest < limits.lower) == (any reading in sample.readings { reading.value < limits.lower })
+      and (highest > limits.upper)
+        == any reading in sample.readings { reading.value > limits.upper }
+  } else {
+    identical(lowest, value) and identical(highest, value)
+  }
+}
+
+// An individuals chart's limits are a single reading's, so a mean could hide one that's beyond
+// them.
+fn judges_each_reading(standard: Standard, measure: Measure) -> Bool {
+  standard.chart is :individuals and measure is :level
+}
+
+fn point_for(standard: Standard, measure: Measure, sample: Sample, value: F64) -> Point {
+  limits = standard.limits(measure, sample.units())
+  if not judges_each_reading(standard, measure) { return Point(value, limits) }
+  (lowest, highest) = measures.extremes(sample)
+  Point { value, lowest, highest, limits }
 }
 
 fn plot(standard: Standard, measure: Measure, samples: [Sample], changes: [Time]) -> List<Slot> {
@@ -127,8 +165,7 @@ fn plot(standard: Standard, measure: Measure, samples: [Sample], changes: [Time]
   }
 
   List.filled_by(samples.size, at => {
-    units = samples[at].units()
-    point = values[at].map(value => Point { value, limits: standard.limits(measure, units) })
+    point = values[at].map(value => point_for(standard, measure, samples[at], value))
     Slot { point, follows_change: follows_change(samples, at, changes) }
   })
 }
@@ -167,12 +204,49 @@ fn first_sample(measure: Measure, run: Run) -> Int {
   if measure is :moving_range { run.start - 1 } else { run.start }
 }
 
-// The warning has the readings behind its run's points, and no others.
-pub spec fn has_its_readings(warning: Warning, measure: Measure, samples: [Sample]) -> Bool {
-  Run { start, end, .. } = warning.run
+// The readings that triggered a warning about these samples.
+fn triggers(
+  standard: Standard,
+  measure: Measure,
+  pattern: Pattern,
+  samples: [Sample],
+) -> List<Reading> {
+  claim every change: Time {
+    if is_on_one_side(samples.flat_map(sample => sample.readings), change) {
+      is_on_one_side(result, change)
+    }
+  }
+
+  readings = samples.flat_map(sample => sample.readings)
+  if not judges_each_reading(standard, measure) { return readings }
+  limits = standard.limits(:level, 1.0)
+  match pattern {
+    :high_outlier => readings.filter(reading => reading.value > limits.upper)
+    :low_outlier => readings.filter(reading => reading.value < limits.lower)
+    :shift_up | :shift_down | :climb | :fall => readings
+  }
+}
+
+// The warning has the readings behind its run's points, and no others. An outlier among an
+// individuals chart's values has just those that are beyond its limit.
+pub spec fn has_its_readings(
+  warning: Warning,
+  standard: Standard,
+  measure: Measure,
+  samples: [Sample],
+) -> Bool {
+  Run { pattern, start, end } = warning.run
   first = if measure is :moving_range { start - 1 } else { start }
-  0 <= first < end <= samples.size
-    and identical(warning.readings, samples[first..end].flat_map(sample => sample.readings))
+  if not (0 <= first < end <= samples.size) { return false }
+  readings = samples[first..end].flat_map(sample => sample.readings)
+  Limits { lower, upper, .. } = standard.limits(:level, 1.0)
+  match (standard.chart, measure, pattern) {
+    (:individuals, :level, :high_outlier) =>
+      identical(warning.readings, readings.filter(reading => reading.value > upper))
+    (:individuals, :level, :low_outlier) =>
+      identical(warning.readings, readings.filter(reading => reading.value < lower))
+    else => identical(warning.readings, readings)
+  }
 }
 
 // Every reading that's beyond a single reading's limit is listed as that outlier, and no other is.
@@ -206,6 +280,50 @@ spec fn is_listed(reading: Reading, pattern: Pattern, warnings: [Warning]) -> Bo
 pub spec fn is_on_one_side(readings: [Reading], change: Time) -> Bool {
   (every reading in readings { reading.time.moment < change.moment })
     or every reading in readings { reading.time.moment >= change.moment }
+}
+
+// A reading that's beyond a limit makes its sample a whole run, and that run's warning lists it.
+proof fn no_reading_is_hidden(
+  warnings: [Warning],
+  slots: [Slot],
+  standard: Standard,
+  samples: [Sample],
+  changes: [Time],
+) {
+  require standard.chart is :individuals, is_plot_of(slots, standard, :level, samples, changes)
+  require every warning in warnings { has_its_readings(warning, standard, :level, samples) }
+  require every run: Run {
+    if run.pattern is :high_outlier | :low_outlier and is_whole_run(slots, run) {
+      any warning in warnings { warning.run == run }
+    }
+  }
+
+  claim lists_just_outliers(warnings, samples, standard)
+
+  limits = standard.limits(:level, 1.0)
+  prove every at, sample in samples {
+    every reading in sample.readings {
+      if reading.value > limits.upper { is_listed(reading, :high_outlier, warnings) }
+    }
+  } by {
+    prove if reading.value > limits.upper {
+      is_whole_run(slots, Run { pattern: :high_outlier, start: at, end: at + 1 })
+    }
+
+    prove identical(samples[at..at + 1].flat_map(each => each.readings), sample.readings)
+  }
+
+  prove every at, sample in samples {
+    every reading in sample.readings {
+      if reading.value < limits.lower { is_listed(reading, :low_outlier, warnings) }
+    }
+  } by {
+    prove if reading.value < limits.lower {
+      is_whole_run(slots, Run { pattern: :low_outlier, start: at, end: at + 1 })
+    }
+
+    prove identical(samples[at..at + 1].flat_map(each => each.readings), sample.readings)
+  }
 }
 
 proof fn run_spans_no_change(

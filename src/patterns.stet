@@ -1,7 +1,14 @@
 // Finds the patterns that ordinary variation seldom makes. They are Nelson's rules 1 to 3.
 
 pub data Limits { lower: F64, center: F64, upper: F64 }
-pub data Point { value: F64, limits: Limits }
+
+// Runs go by `value`, and outliers by `lowest` and `highest`.
+pub data Point { value: F64, lowest: F64, highest: F64, limits: Limits }
+
+// A point that's judged by its value alone.
+pub fn Point.new(value: F64, limits: Limits) -> Point {
+  Point { value, lowest: value, highest: value, limits }
+}
 
 pub table Pattern | min_points: Int | title: Str {
   high_outlier    | 1               | "high outlier"
@@ -23,8 +30,8 @@ pub data Slot { point: Point?, follows_change: Bool }
 fn Pattern.admits(self, slot: Slot) -> Bool {
   point = slot.point else return false
   match self {
-    :high_outlier => point.value > point.limits.upper
-    :low_outlier => point.value < point.limits.lower
+    :high_outlier => point.highest > point.limits.upper
+    :low_outlier => point.lowest < point.limits.lower
     :shift_up => point.value > point.limits.center
     :shift_down => point.value < point.limits.center
     :climb | :fall => true
@@ -98,8 +105,8 @@ pub spec fn is_as_named(slots: [Slot], span: Run) -> Bool {
     (at == start or not slots[at].follows_change)
       and slots[at].point is some(point)
       and match pattern {
-        :high_outlier => end - start == 1 and point.value > point.limits.upper
-        :low_outlier => end - start == 1 and point.value < point.limits.lower
+        :high_outlier => end - start == 1 and point.highest > point.limits.upper
+        :low_outlier => end - start == 1 and point.lowest < point.limits.lower
         :shift_up => end - start >= 9 and point.value > point.limits.center
         :shift_down => end - start >= 9 and point.value < point.limits.center
         :climb => end - start >= 6

@@ -3,7 +3,7 @@ const limits = Limits { lower: -10.0, center: 0.0, upper: 10.0 }
 // Every run among these values. `changes` has the positions that follow a process change.
 fn runs_in(values: [Int], changes: [Int] = []) -> Text {
   slots = List.filled_by(values.size, at => {
-    Slot { point: Point { value: F64(values[at]), limits }, follows_change: changes.has(at) }
+    Slot { point: Point(F64(values[at]), limits), follows_change: changes.has(at) }
   })
 
   runs = Pattern.all.flat_map(pattern => find_runs(slots, pattern))

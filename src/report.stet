@@ -82,11 +82,11 @@ fn evidence(panel: Panel, run: Run, scale: Scale) -> Text {
   points = "{(run.end - run.start).with_noun("point")} in a row"
   match run.pattern {
     :high_outlier => {
-      (value, limit) = scale.tell_apart(first.value, first.limits.upper)
+      (value, limit) = scale.tell_apart(first.highest, first.limits.upper)
       "{value} is above the upper limit of {limit}"
     }
     :low_outlier => {
-      (value, limit) = scale.tell_apart(first.value, first.limits.lower)
+      (value, limit) = scale.tell_apart(first.lowest, first.limits.lower)
       "{value} is below the lower limit of {limit}"
     }
     :shift_up => "{points} are above the center"
