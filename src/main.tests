@@ -356,6 +356,75 @@ test "each warning's points are marked, with where it began" (chart: Chart, seed
   })
 }
 
+// A baseline with 6 defects in 20 samples, and then these.
+fn rare_defects(later: [Str]) -> Text {
+  has_defect = [1, 5, 8, 12, 15, 19]
+  file_of(
+    "defects",
+    List.filled_by(20, at => if has_defect.has(at) { "1"[..] } else { "0" }) + later,
+  )
+}
+
+// Each warning's first two lines.
+fn warnings_about(input: Str) -> List<Text> {
+  lines = run_command("- {baseline}", input: input).stdout.lines().map(line => "{line}")
+  var warnings = List<Text>()
+  for at, line in lines {
+    if line.contains(", began at ") { warnings.push("{line}:{lines[at + 1]}") }
+  }
+
+  warnings
+}
+
+test "twelve clean samples aren't a shift if defects are rare" with scenarios {
+  with_tool(() => {
+    output = run_command("- {baseline}", input: rare_defects(List.filled(12, "0"[..]))).stdout
+    expect output.ends_with("\nNo warnings\n") and not output.contains(" S |")
+  })
+}
+
+test "at 0.3 defects a sample, a shift down takes 50 clean samples" with scenarios {
+  input = rare_defects(List.filled(49, "0"[..]) + ["1"] + List.filled(50, "0"[..]))
+  with_tool(() => {
+    expect warnings_about(input) == [
+      "1. Defects: sustained shift down, began at 2027-01-04T01:10:  "
+        + "50 points in a row are below the center",
+    ]
+  })
+}
+
+test "a shift down goes by how much was inspected, and a shift up doesn't" with scenarios {
+  // The baseline has 22 defective in 2,000, so the three runs expect 9.9, 9.9 and 19.8.
+  cycle: List<Str> = ["0,50", "2,150", "1,50", "1,150"]
+  samples = cycle.repeat(5)[..19]
+    + ["3,150"]
+    + List.filled(9, "0,100"[..])
+    + List.filled(9, "2,100"[..])
+    + List.filled(9, "1,200"[..])
+  with_tool(() => {
+    expect warnings_about(file_of("defective,inspected", samples)) == [
+      "1. Defective units per 100: sustained shift up, began at 2027-01-04T00:29:  "
+        + "9 points in a row are above the center",
+      "2. Defective units per 100: sustained shift down, began at 2027-01-04T00:38:  "
+        + "9 points in a row are below the center",
+    ]
+  })
+}
+
+test "only the baseline's part of a shift down counts toward a caution" with scenarios {
+  // The baseline's mean is 1.5, and it ends with 9 or 10 clean samples of a longer run.
+  clean = each(9, 10)
+  samples = List.filled(10 - clean, "0"[..]) + ["3"; 10] + List.filled(clean + 5, "0"[..])
+  with_tool(() => {
+    output = run_command(
+      "- {baseline} --change 2027-01-04T00:05",
+      input: file_of("defects", samples),
+    ).stdout
+    expect output.contains("\n  {clean + 5} points in a row are below the center\n")
+    expect output.contains("\nCaution: ") == (clean == 10)
+  })
+}
+
 test "a declared change ends a shift" with scenarios {
   input = weights(List.filled(12, "10"[..]))
   changes = "--change 2027-01-05 --change 2027-01-04T00:25:30"
