@@ -1,11 +1,12 @@
 // Tries the spec's rules on whole analyses of generated data, with the real Python.
+import random
 import ./charts { Chart }
 import ./helpers { alternating, counted, first_minutes, measured, minute }
 import ./model { Model, is_same_point }
 import ./patterns { Pattern, Run }
 import ./readings { Reading }
 import ./report
-import ./trials { Trial }
+import ./trials { Counts, Trial }
 
 type Later = Int where 20 <= it < 30
 type Step = Int where -3 <= it <= 3
@@ -120,9 +121,46 @@ test "every panel's points, limits and warnings are the plain model's" (chart: C
   _ = check_against_model(Trial(chart, seed))
 }
 
-test "a baseline gets a caution just if it would raise a warning alone" (chart: Chart, seed: u64) {
-  // The baseline's ends slide along the file, so that they cut its runs at every place.
-  trial = Trial(chart, seed)
+test "a chart of rare defects is the plain model's" (chart: Counts, seed: u64) {
+  _ = check_against_model(Trial.with_rare_defects(chart, seed))
+}
+
+fn shifts_down(kind: Kind, readings: [Reading]) -> List<Run> {
+  warnings = analyze(Dataset { kind, readings }, first_minutes(20), []).panels[0].warnings
+  warnings.map(warning => warning.run).filter(run => run.pattern is :shift_down)
+}
+
+type Count = Int where 1 <= it <= 1000
+type Digits = Int where 1 <= it <= 100_000_000_000
+type Exponent = Int where -100 <= it <= 85
+
+test "exactly 15 expected is enough, for any amounts" (
+  count: Count,
+  a: Digits,
+  exponent: Exponent,
+) {
+  // The baseline has `count` defects in 20 * count * a, so 300 * a is expected to hold 15.
+  shortfall = each(0, 1)
+  samples = List.filled(19, (0, count * a))
+    + [(count, count * a)]
+    + List.filled(9, (0, 30 * a))
+    + [(0, 30 * a - shortfall)]
+  var readings = counted(samples)
+  for at, (_, digits) in samples { readings[at].units = F64.from_decimal(digits, exponent) }
+  expect shifts_down(:defects, readings).has(Run { pattern: :shift_down, start: 20, end: 30 })
+    == (shortfall == 0)
+}
+
+test "steady lines with rare defects aren't said to have shifted down" {
+  // Each of a sample's 30 units has one chance in 100 of a defect.
+  var rng = random.new(u64(each(0..60)))
+  samples =
+    List.filled_by(100, _ => (List.filled_by(30, _ => rng.below(100)).count(n => n == 0), 30))
+  expect shifts_down(each(:defects, :defectives), counted(samples)).is_empty()
+}
+
+// The baseline's ends slide along the file, so that they cut its runs at every place.
+fn check_caution(trial: Trial) {
   for step in 0..12 {
     wider = Trial { ..trial, first: max(trial.first - 2 * step, 0), last: trial.last + 2 * step }
     (period, changes) = (wider.period(), wider.changes.map(minute))
@@ -130,6 +168,14 @@ test "a baseline gets a caution just if it would raise a warning alone" (chart: 
     expect analyze(wider.dataset(), period, changes).has_warning_within_baseline()
       == alone.panels.any(panel => not panel.warnings.is_empty())
   }
+}
+
+test "a baseline gets a caution just if it would raise a warning alone" (chart: Chart, seed: u64) {
+  check_caution(Trial(chart, seed))
+}
+
+test "a caution about rare defects goes by the baseline alone" (chart: Counts, seed: u64) {
+  check_caution(Trial.with_rare_defects(chart, seed))
 }
 
 test "a jump into the baseline isn't held against it" {

@@ -39,6 +39,12 @@ pub fn Model.new(trial: Trial) -> Model {
       warnings = outlying_rows(points, groups) + warnings
     }
 
+    if trial.kind is not :measurements {
+      warnings.retain(warning => {
+        warning.pattern is not :shift_down or expects_15(warning.rows, baseline.flat_map(group => group))
+      })
+    }
+
     ModelPanel { measure, points, warnings }
   })
 
@@ -48,6 +54,11 @@ pub fn Model.new(trial: Trial) -> Model {
 fn size_of(rows: [Row]) -> F64 { F64(rows.sum(row => row.units)) / 10.0 }
 fn per_unit(rows: [Row]) -> F64 { F64(rows.sum(row => row.value)) / 10.0 / size_of(rows) }
 fn average(numbers: [F64]) -> F64 { numbers.sum() / F64(numbers.size) }
+
+// In whole tenths, so that exactly 15 comes out exact.
+fn expects_15(rows: [Row], baseline: [Row]) -> Bool {
+  baseline.sum(row => row.value) * rows.sum(row => row.units) / baseline.sum(row => row.units) >= 150
+}
 
 fn is_split(groups: [Group], changes: [Int]) -> Bool {
   changes.any(change => {

@@ -46,6 +46,38 @@ pub fn Trial.new(chart: Chart, seed: u64) -> Trial {
   }
 }
 
+pub type Counts = Chart where it is :np | :p | :c | :u
+
+// Clean stretches among ones with a few defects, so that a run may expect more or less than 15.
+pub fn Trial.with_rare_defects(chart: Counts, seed: u64) -> Trial {
+  var rng = random.new(seed)
+  kind = kind_for(chart)
+  (most, unit) = (1 + rng.below(8), if kind is :defectives { 1000 } else { 1 })
+  var counts = List<Int>()
+  while counts.size < 90 {
+    counts.grow_by(rng.below(25), 0)
+    for _ in 0..=rng.below(12) { counts.push(rng.below(most + 1)) }
+  }
+
+  start = rng.below(20)
+  counts[start + rng.below(20)] += 1  // A baseline with no defects would be refused.
+  var rows = List<Row>()
+  for at, count in counts {
+    size = if at >= start + 20 and rng.below(10) == 0 { 2 } else { usual_size(edit rng, chart) }
+    row = Row { line: 0, minute: 2 * at, value: 10 * count, units: unit }
+    if rng.below(2) == 0 {
+      rows.push(Row { ..row, units: unit * size })
+    } else {
+      rows.append([row] + List.filled(size - 1, Row { ..row, value: 0 }))
+    }
+  }
+
+  rng.shuffle(edit rows)
+  for at in 0..rows.size { rows[at].line = at + 2 }
+  changes = List.filled_by(rng.below(4), _ => rng.below(2 * counts.size))
+  Trial { kind, rows, first: 2 * start, last: 2 * (start + 19), changes }
+}
+
 table kind_for(chart: Chart) -> Kind {
   :individuals or :means => :measurements
   :np or :p              => :defectives
