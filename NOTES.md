@@ -1,10 +1,6 @@
 # Notes
 
 ## Open questions
-- **Are nine samples without a defect a shift, if defects are rare?** Here they are, since all are below
-  the center. So a steady line raises false alarms: at 0.3 defects a sample, about 9 in 10 files of 100
-  samples report a shift down, against 2 in 10 at 2 defects a sample. The alternatives are to ask for a
-  longer run there, or for larger samples.
 - **How few readings are too few?** The spec gives no number. A baseline needs 20 samples, the usual
   textbook minimum. Readings that share a time are one sample, so 4 groups of 5 aren't enough. Changes
   inside the baseline don't raise the number, though each takes away a moving range, so limits could
@@ -28,13 +24,18 @@
    began, and nothing else raises a warning.
 6. On an individuals chart, every reading beyond a limit is listed in an outlier warning of the Value
    panel, and no other reading is.
+7. A run of counts below the center is a shift exactly when it has 9 points or more and at least 15
+   were expected.
 
 ## Other rules
 - A point that's on a limit, to about 15 digits, isn't an outlier. One exactly on the center ends a
   shift, and a tie ends a climb or a fall. Means are compared as decimals, so 0.1 and 0.2 tie with 0.15.
 - Every sample is charted and watched, including those in and before the baseline. A run may cross the
   baseline's ends. If the baseline's own points make a pattern, even as part of a longer run, the
-  heading has a caution. Their readings still count toward the limits.
+  heading has a caution. Their readings still count toward the limits. Only the part of a run that's
+  inside the baseline counts toward that caution's 9 points and 15 expected.
+- What's expected in a run is worked out exactly, from each row's amount as it was written. A run that
+  reaches 15 is reported from its first point. One that doesn't gets no warning and no S.
 - A sample at the very time of a change belongs to the new process. There's no moving range across a
   change, on the chart or in the limits.
 - A baseline is refused if its limits would have no width: if single readings never move except at a

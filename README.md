@@ -41,8 +41,14 @@ Time runs down the page. These are parts of [the whole output](examples/fill-wei
 | Warning | Pattern |
 |-|-|
 | High or low outlier | A point beyond a three-sigma limit. On an individuals chart, any reading beyond one |
-| Sustained shift up or down | 9 or more points in a row on one side of the center |
+| Sustained shift up or down | 9 or more points in a row on one side of the center. For counts, a shift down also needs 15 expected |
 | Steady climb or fall | 6 or more points in a row that keep rising, or keep falling |
+
+If defects are rare, most samples of a steady line are below the center. So on np, p, c and u charts,
+a run is a shift down only if its samples together were expected to hold at least 15 defects, or
+defective units. That's the baseline's total count, divided by its total amount inspected, times the
+run's. The price is that at 0.3 defects a sample, an improvement takes 50 samples to show. A shift up
+needs just its 9 points, since it's the costly one to miss.
 
 ## What's proved
 The proofs about the data start at the parsed readings and options, and end at the analysis that the
@@ -69,6 +75,8 @@ report is written from. They don't rule out a panic.
 - Among the plotted points, each warning is a whole run of the pattern that it names, as the table
   above has it. Wherever points make a pattern, a warning takes them all in, and no point is reported
   twice under one name. The moving range and S panels raise outliers only.
+- A whole run of 9 or more counts below the center is a shift exactly when at least 15 were expected in
+  it, with no rounding.
 
 ## What's checked on every call
 Python gives one answer for each group, and leaves out a deviation for just the single readings.
@@ -78,7 +86,8 @@ Nothing is proved about Python, including that it gives the same answer for the 
 - **The numbers:** Python's means and deviations, a sample's size, the plotted values, the choice of
   chart and the limits' formulas, the last against published factors. On generated files for all six
   charts, every panel's points, limits and warnings are compared with a plain model's
-  (src/model.tests). Another test checks that later readings leave the limits as they were.
+  (src/model.tests), with rare defects too. Another test checks that later readings leave the limits as
+  they were.
 - **All that's drawn and printed.** Each chart has an example of its whole output. On generated files,
   the readings listed under each warning, where it began, its marks and the caution are compared with
   the model's. Other tests check that an outlier's printed value is past its printed limit, however

@@ -1,6 +1,10 @@
 // Takes a file's readings through every step: baseline, standard, points and warnings.
 import ./baseline { Baseline, TooFewSamples, samples_during }
-import ./panels { Panel, has_its_readings, is_on_one_side, is_plot_of, lists_just_outliers }
+import ./expected { amount_in, count_in }
+import ./panels {
+  Panel, has_its_readings, is_on_one_side, is_plot_of, lists_just_outliers, misses_no_pattern,
+}
+import ./patterns { Run, is_whole_run }
 import ./readings { Dataset, Kind, Reading }
 import ./samples { Sample, group }
 import ./standard { Standard }
@@ -52,6 +56,7 @@ pub fn analyze(dataset: Dataset, period: Period, changes: [Time]) -> Analysis {
   claim if succeeds {
     every panel in result.panels {
       is_plot_of(panel.slots, result.standard, panel.measure, result.samples, changes)
+        and misses_no_pattern(panel, result.standard, result.samples)
         and every warning in panel.warnings {
           has_its_readings(warning, result.standard, panel.measure, result.samples)
             and every change in changes { is_on_one_side(warning.readings, change) }
@@ -61,6 +66,24 @@ pub fn analyze(dataset: Dataset, period: Period, changes: [Time]) -> Analysis {
 
   claim if succeeds and result.standard.chart is :individuals {
     lists_just_outliers(result.panels[0].warnings, result.samples, result.standard)
+  }
+
+  // A whole run of 9 or more counts below the center is a shift exactly when the baseline's count,
+  // over the baseline's amount, times the run's amount, is at least 15.
+  claim if succeeds and dataset.kind is not :measurements {
+    every run: Run {
+      if run.pattern is :shift_down and is_whole_run(result.panels[0].slots, run) {
+        (any warning in result.panels[0].warnings { warning.run == run })
+          == (count_in(result.baseline.samples) * amount_in(result.samples[run.start..run.end])
+            >= 15 * amount_in(result.baseline.samples))
+      }
+    }
+  }
+
+  claim if succeeds {
+    every panel in result.panels {
+      every warning in panel.warnings { is_whole_run(panel.slots, warning.run) }
+    }
   }
 
   // Mixed clocks and a short baseline are refused. Anything else is charted, if it can be fitted.
@@ -97,7 +120,9 @@ pub fn Analysis.has_warning_within_baseline(self) -> Bool {
     start = if panel.measure is :moving_range { first + 1 } else { first }
     panel.warnings.any(warning => {
       run = warning.run
-      min(run.end, end) - max(run.start, start) >= run.pattern.min_points
+      (from, to) = (max(run.start, start), min(run.end, end))
+      to - from >= run.pattern.min_points
+        and @standard.is_borne_out(run.pattern, @samples[from..to])
     })
   })
 }

@@ -41,7 +41,8 @@ pub fn Model.new(trial: Trial) -> Model {
 
     if trial.kind is not :measurements {
       warnings.retain(warning => {
-        warning.pattern is not :shift_down or expects_15(warning.rows, baseline.flat_map(group => group))
+        warning.pattern is not :shift_down
+          or expects_15(warning.rows, baseline.flat_map(group => group))
       })
     }
 
@@ -57,7 +58,8 @@ fn average(numbers: [F64]) -> F64 { numbers.sum() / F64(numbers.size) }
 
 // In whole tenths, so that exactly 15 comes out exact.
 fn expects_15(rows: [Row], baseline: [Row]) -> Bool {
-  baseline.sum(row => row.value) * rows.sum(row => row.units) / baseline.sum(row => row.units) >= 150
+  baseline.sum(row => row.value) * rows.sum(row => row.units) / baseline.sum(row => row.units)
+    >= 150
 }
 
 fn is_split(groups: [Group], changes: [Int]) -> Bool {

@@ -1,5 +1,6 @@
 // Plots one measure of every sample against the standard, and raises its warnings.
 import ./charts { Measure }
+import ./expected
 import ./measures
 import ./patterns { Limits, Pattern, Point, Run, Slot, find_runs, is_as_named, is_whole_run }
 import ./readings { Reading }
@@ -19,13 +20,6 @@ pub type Panel {
     is_as_named(@slots, warning.run) and needs_warning(@measure, warning.run.pattern)
   }
 
-  // Wherever the points make a pattern, a warning of that name takes them all in.
-  claim every span: Run {
-    if is_as_named(@slots, span) and needs_warning(@measure, span.pattern) {
-      any warning in @warnings { warning.run.covers(span) }
-    }
-  }
-
   // No point is reported twice under one name.
   claim every j in 0..@warnings.size {
     every i in 0..j { @warnings[i].run.is_apart_from(@warnings[j].run) }
@@ -34,6 +28,26 @@ pub type Panel {
 // The claims don't go by `is_watched`, or a slip in that table would change them too.
 spec fn needs_warning(measure: Measure, pattern: Pattern) -> Bool {
   measure is :level or pattern is :high_outlier | :low_outlier
+}
+
+// Counts below the center are a shift only if at least 15 were expected in them.
+spec fn is_enough(run: Run, standard: Standard, samples: [Sample]) -> Bool {
+  0 <= run.start <= run.end <= samples.size and match (run.pattern, standard.rate) {
+    (:shift_down, some(rate)) => rate.expects_15(samples[run.start..run.end])
+    else => true
+  }
+}
+
+// Wherever the points make a pattern, a warning of that name takes them all in.
+pub spec fn misses_no_pattern(panel: Panel, standard: Standard, samples: [Sample]) -> Bool {
+  opaque
+  every span: Run {
+    if is_as_named(panel.slots, span)
+        and needs_warning(panel.measure, span.pattern)
+        and is_enough(span, standard, samples) {
+      any warning in panel.warnings { warning.run.covers(span) }
+    }
+  }
 }
 
 pub fn Panel.new(
@@ -47,13 +61,20 @@ pub fn Panel.new(
   claim result.measure == measure
   claim is_plot_of(result.slots, standard, measure, samples, changes)
 
-  // There's a warning for every whole run, and for nothing else.
-  claim every warning in result.warnings { is_whole_run(result.slots, warning.run) }
+  // There's a warning for every whole run that's enough, and for nothing else.
+  claim every warning in result.warnings {
+    is_whole_run(result.slots, warning.run) and is_enough(warning.run, standard, samples)
+  }
+
   claim every run: Run {
-    if is_watched(measure, run.pattern) and is_whole_run(result.slots, run) {
+    if is_watched(measure, run.pattern)
+        and is_whole_run(result.slots, run)
+        and is_enough(run, standard, samples) {
       any warning in result.warnings { warning.run == run }
     }
   }
+
+  claim misses_no_pattern(result, standard, samples)
 
   claim every warning in result.warnings { has_its_readings(warning, standard, measure, samples) }
 
@@ -67,11 +88,10 @@ pub fn Panel.new(
   }
 
   slots = plot(standard, measure, samples, changes)
-  warnings = watched_runs(measure, slots).map(run => {
-    first = first_sample(measure, run)
+  warnings = runs_borne_out(watched_runs(measure, slots), standard, samples).map(run => {
     proof run_spans_no_change(slots, standard, measure, samples, changes, run)
-    proof stays_on_one_side(samples, first, run.end, changes)
-    Warning { run, readings: triggers(standard, measure, run.pattern, samples[first..run.end]) }
+    proof stays_on_one_side(samples, first_sample(measure, run), run.end, changes)
+    warning_about(run, standard, measure, samples)
   })
 
   // A warning is about a whole run, and a whole run is what its name says.
@@ -81,11 +101,18 @@ pub fn Panel.new(
 
   // A span that makes a pattern is in a whole run, and that run has a warning.
   prove every span: Run {
-    if is_as_named(slots, span) and needs_warning(measure, span.pattern) {
+    if is_as_named(slots, span)
+        and needs_warning(measure, span.pattern)
+        and is_enough(span, standard, samples) {
       any warning in warnings { warning.run.covers(span) }
     }
   } by {
     patterns.no_pattern_is_missed(slots, span)
+    prove every run: Run {
+      if is_whole_run(slots, run) and run.covers(span) { is_enough(run, standard, samples) }
+    } by {
+      a_longer_run_is_enough(span, run, standard, samples)
+    }
   }
 
   prove if standard.chart is :individuals and measure is :level {
@@ -199,32 +226,45 @@ fn watched_runs(measure: Measure, slots: [Slot]) -> List<Run> {
   runs
 }
 
+fn runs_borne_out(runs: [Run], standard: Standard, samples: [Sample]) -> List<Run> {
+  claim every run in result { runs.has(run) and is_enough(run, standard, samples) }
+  claim every run in runs {
+    if is_enough(run, standard, samples) { result.has(run) }
+  }
+
+  claim if every j in 0..runs.size {
+    every i in 0..j { runs[i].is_apart_from(runs[j]) }
+  } {
+    every j in 0..result.size {
+      every i in 0..j { result[i].is_apart_from(result[j]) }
+    }
+  }
+
+  runs.filter(run => standard.is_borne_out(run.pattern, samples[run.start..run.end]))
+}
+
 // A moving range is made of its own sample and the one before.
 fn first_sample(measure: Measure, run: Run) -> Int {
   if measure is :moving_range { run.start - 1 } else { run.start }
 }
 
-// The readings that triggered a warning about these samples.
-fn triggers(
-  standard: Standard,
-  measure: Measure,
-  pattern: Pattern,
-  samples: [Sample],
-) -> List<Reading> {
+fn warning_about(run: Run, standard: Standard, measure: Measure, samples: [Sample]) -> Warning {
+  require 0 <= first_sample(measure, run) < run.end <= samples.size
+
+  claim result.run == run and has_its_readings(result, standard, measure, samples)
   claim every change: Time {
-    if is_on_one_side(samples.flat_map(sample => sample.readings), change) {
-      is_on_one_side(result, change)
-    }
+    all = samples[first_sample(measure, run)..run.end].flat_map(sample => sample.readings)
+    if is_on_one_side(all, change) { is_on_one_side(result.readings, change) }
   }
 
-  readings = samples.flat_map(sample => sample.readings)
-  if not judges_each_reading(standard, measure) { return readings }
-  limits = standard.limits(:level, 1.0)
-  match pattern {
-    :high_outlier => readings.filter(reading => reading.value > limits.upper)
-    :low_outlier => readings.filter(reading => reading.value < limits.lower)
-    :shift_up | :shift_down | :climb | :fall => readings
+  var readings = samples[first_sample(measure, run)..run.end].flat_map(sample => sample.readings)
+  if judges_each_reading(standard, measure) {
+    limits = standard.limits(:level, 1.0)
+    if run.pattern is :high_outlier { readings.retain(reading => reading.value > limits.upper) }
+    if run.pattern is :low_outlier { readings.retain(reading => reading.value < limits.lower) }
   }
+
+  Warning { run, readings }
 }
 
 // The warning has the readings behind its run's points, and no others. An outlier among an
@@ -235,6 +275,7 @@ pub spec fn has_its_readings(
   measure: Measure,
   samples: [Sample],
 ) -> Bool {
+  opaque
   Run { pattern, start, end } = warning.run
   first = if measure is :moving_range { start - 1 } else { start }
   if not (0 <= first < end <= samples.size) { return false }
@@ -323,6 +364,21 @@ proof fn no_reading_is_hidden(
     }
 
     prove identical(samples[at..at + 1].flat_map(each => each.readings), sample.readings)
+  }
+}
+
+proof fn a_longer_run_is_enough(span: Run, run: Run, standard: Standard, samples: [Sample]) {
+  require is_enough(span, standard, samples),
+    run.covers(span),
+    0 <= run.start,
+    run.end <= samples.size
+
+  claim is_enough(run, standard, samples)
+
+  if span.pattern is :shift_down and standard.rate is some(rate) {
+    (start, end) = (span.start - run.start, span.end - run.start)
+    prove identical(samples[run.start..run.end][start..end], samples[span.start..span.end])
+    expected.a_longer_run_expects_more(rate, samples[run.start..run.end], start, end)
   }
 }
 

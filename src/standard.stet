@@ -2,8 +2,9 @@
 import math { pi }
 import ./baseline { Baseline }
 import ./charts { Chart, Measure }
+import ./expected { Rate, amount_in, count_in, rate_in }
 import ./measures
-import ./patterns { Limits }
+import ./patterns { Limits, Pattern }
 import ./readings { Kind }
 import ./samples { Sample }
 import ./stats { Stats }
@@ -13,8 +14,9 @@ import ./times { Time }
 pub type Standard {
   pub readonly chart: Chart,
   pub readonly center: F64,
-  sigma: F64,                   // the standard deviation of the level of a sample of one unit
-  pub readonly per: F64 = 1.0,  // a count is plotted as so many in this number of units
+  sigma: F64,                       // the standard deviation of the level of a sample of one unit
+  pub readonly per: F64 = 1.0,      // a count is plotted as so many in this number of units
+  pub readonly rate: Rate? = none,  // the baseline's totals, if it has counts
 }
 
 // The baseline lacks the variation that this chart's limits are set from, though it may have other.
@@ -34,6 +36,15 @@ pub NoVariation is Shown {
 
 // It can reach nothing but Python's statistics, so it has no way to see any other readings.
 pub fn Standard.fit(kind: Kind, baseline: Baseline, changes: [Time]) -> Standard uses Stats {
+  claim if succeeds {
+    match result.rate {
+      some(rate) => kind is not :measurements
+        and rate.count.value() == count_in(baseline.samples)
+        and rate.amount.value() == amount_in(baseline.samples)
+      none => kind is :measurements
+    }
+  }
+
   chart = charts.choose(kind, baseline)
   samples = baseline.samples
   standard = match chart {
@@ -59,7 +70,7 @@ fn fit_measurements(chart: Chart, samples: [Sample], sigmas: [F64]) -> Standard 
 fn fit_counts(chart: Chart, samples: [Sample], per: F64) -> Standard {
   center = Stats.rates([samples.flat_map(measures.tallies_in)], per)[0]
   variance = if chart is :np | :p { center * (per - center) } else { center * per }
-  Standard { chart, center, sigma: variance.sqrt(), per }
+  Standard { chart, center, sigma: variance.sqrt(), per, rate: rate_in(samples) }
 }
 
 // Sigma is estimated over short spans, since a drift would inflate the whole baseline's deviation.
@@ -107,6 +118,12 @@ fn Standard.level_limits(self, units: F64) -> Limits {
     :c | :u => never_negative(for_size)
     :np | :p => Limits { ..never_negative(for_size), upper: min(for_size.upper, @per) }
   }
+}
+
+// Whether these samples are enough to show the pattern that their points make. If defects are rare,
+// most samples of a steady line are below the center.
+pub fn Standard.is_borne_out(self, pattern: Pattern, samples: [Sample]) -> Bool uses nothing {
+  if pattern is :shift_down and @rate is some(rate) { rate.expects_enough(samples) } else { true }
 }
 
 fn three_sigma(center: F64, sigma: F64) -> Limits {
