@@ -477,6 +477,20 @@ test "data that can't be charted is refused" with scenarios {
   })
 }
 
+test "an individuals chart is refused with 9 moving ranges, and drawn with 10" with scenarios {
+  changes = List.filled_by(10, at => "--change {minute(at + 1)}")
+  with_tool(() => {
+    expect run_command("- {baseline} {changes.join(" ")}", input: weights([])) == refusal(
+      "the baseline has too few readings: it needs 10 moving ranges, "
+        + "and its process changes leave 9"
+    )
+
+    result = run_command("- {baseline} {changes[..9].join(" ")}", input: weights([]))
+    expect result.exit_code == 0 and result.stdout.ends_with("\nNo warnings\n")
+    expect result.stdout.contains("\nValue: center 10.50, limits 7.84 to 13.16\n")
+  })
+}
+
 test "a baseline that varies isn't told that it shows no variation at all" with scenarios {
   with_tool(() => {
     expect run_command(
