@@ -7,7 +7,7 @@ import ./panels {
 import ./patterns { Run, is_whole_run }
 import ./readings { Dataset, Kind, Reading }
 import ./samples { Sample, group }
-import ./standard { Standard }
+import ./standard { Standard, range_count }
 import ./times { Period, Time }
 
 pub data Analysis {
@@ -66,6 +66,7 @@ pub fn analyze(dataset: Dataset, period: Period, changes: [Time]) -> Analysis {
 
   claim if succeeds and result.standard.chart is :individuals {
     lists_just_outliers(result.panels[0].warnings, result.samples, result.standard)
+      and range_count(result.baseline.samples, changes) >= 10
   }
 
   // A whole run of 9 or more counts below the center is a shift exactly when the baseline's count,

@@ -6,7 +6,7 @@ import ./expected { Rate, amount_in, count_in, rate_in }
 import ./measures
 import ./patterns { Limits, Pattern }
 import ./readings { Kind }
-import ./samples { Sample }
+import ./samples { Sample, has_change_before }
 import ./stats { Stats }
 import ./times { Time }
 
@@ -45,6 +45,10 @@ pub fn Standard.fit(kind: Kind, baseline: Baseline, changes: [Time]) -> Standard
     }
   }
 
+  claim if succeeds and result.chart is :individuals {
+    range_count(baseline.samples, changes) >= 10
+  }
+
   chart = charts.choose(kind, baseline)
   samples = baseline.samples
   standard = match chart {
@@ -58,6 +62,11 @@ pub fn Standard.fit(kind: Kind, baseline: Baseline, changes: [Time]) -> Standard
   // With no width between the limits, any variation at all would be called trouble.
   if standard.sigma == 0.0 { fail NoVariation { chart } }
   standard
+}
+
+// There's a moving range between each two neighbors that no change parts.
+pub spec fn range_count(samples: [Sample], changes: [Time]) -> Int {
+  range_list(0, samples.size).count(at => at > 0 and not has_change_before(samples, at, changes))
 }
 
 fn fit_measurements(chart: Chart, samples: [Sample], sigmas: [F64]) -> Standard {

@@ -1,6 +1,7 @@
 // The expected limits use the published factors (E2, D4, A3, B3 and B4), and not the code's
 // formulas.
-import ./helpers { alternating, counted, first_minutes, measured, minute }
+import random
+import ./helpers { alternating, counted, first_minutes, measured, minute, time_of }
 import ./readings { Reading }
 
 fn fitted(kind: Kind, readings: [Reading], changes: [Time] = []) -> Standard {
@@ -112,6 +113,34 @@ test "single readings are refused just if they only move at changes" (steps: Pla
   readings = measured(List.filled_by(20, at => [level_at(at, steps)]))
   expect refusal(:measurements, readings, changes.map(at => minute(at)))
     == lacks(steps.all(at => at == 0 or changes.has(at)), "between samples of one process ")
+}
+
+test "single readings are refused if changes leave under 10 ranges" (left: Place, seed: u64) {
+  // Changes part all but `left` of the 19 steps. A second change in a step takes nothing more away,
+  // and nor does one at either end.
+  var steps = List.filled_by(19, at => at), rng = random.new(seed)
+  rng.shuffle(edit steps)
+  changes = steps[left..].map(at => minute(at + 1))
+    + steps[left..].first_items(3).map(at => time_of("{minute(at)}:30"))
+    + [minute(0), minute(20)]
+  is_flat = each(false, true)
+  readings = measured(alternating([1.0], [if is_flat { 1.0 } else { 2.0 }]) + [[5.0], [6.0]])
+  expect refusal(:measurements, readings, changes)
+    == if left < 10 {
+      some(
+        "the baseline has too few readings: it needs 10 moving ranges, "
+          + "and its process changes leave {left}"
+      )
+    } else {
+      lacks(is_flat, "between samples of one process ")
+    }
+}
+
+test "the other charts need no moving ranges" {
+  every_minute = List.filled_by(20, at => minute(at))
+  expect refusal(:measurements, measured(alternating([1.0, 2.0], [3.0])), every_minute) is none
+  counts = counted(alternating((1, 5), (2, each(5, 6))))
+  expect refusal(each(:defectives, :defects), counts, every_minute) is none
 }
 
 test "groups are refused just if none varies within itself" (steps: Places, uneven: Places) {
