@@ -2,9 +2,7 @@
 
 ## Open questions
 - **How few readings are too few?** The spec gives no number. A baseline needs 20 samples, the usual
-  textbook minimum. Readings that share a time are one sample, so 4 groups of 5 aren't enough. Changes
-  inside the baseline don't raise the number, though each takes away a moving range, so limits could
-  rest on just one. The alternative is to ask for 19 ranges.
+  textbook minimum. Readings that share a time are one sample, so 4 groups of 5 aren't enough.
 - **Does a process change call for new limits?** Here it only ends runs, even inside the baseline. To
   judge the new process by its own limits, run the command again with a later baseline. A baseline
   that spans a change has one center for both processes, so if their levels are far apart, every point
@@ -26,6 +24,7 @@
    panel, and no other reading is.
 7. A run of counts below the center is a shift exactly when it has 9 points or more and at least 15
    were expected.
+8. An individuals chart's limits never rest on fewer than 10 moving ranges.
 
 ## Other rules
 - A point that's on a limit, to about 15 digits, isn't an outlier. One exactly on the center ends a
@@ -38,6 +37,8 @@
   reaches 15 is reported from its first point. One that doesn't gets no warning and no S.
 - A sample at the very time of a change belongs to the new process. There's no moving range across a
   change, on the chart or in the limits.
+- An individuals chart is refused if changes leave its baseline fewer than 10 moving ranges, even none.
+  That's checked after the 20 samples, and before the lack of variation.
 - A baseline is refused if its limits would have no width: if single readings never move except at a
   change, if no group varies within itself, if there are no defects, or if every unit is defective.
   Counts that are merely all the same are charted.

@@ -25,7 +25,8 @@ Time runs down the page. These are parts of [the whole output](examples/fill-wei
       line 24  2027-01-04 11:30  497.9
 
 - The file is CSV, or `-` for standard input. Rows that share a time are one *sample*.
-- `--baseline FROM..TO` includes both ends, and needs at least 20 samples.
+- `--baseline FROM..TO` includes both ends, and needs at least 20 samples. An individuals chart also
+  needs 10 moving ranges there, and has none across a process change.
 - `--change TIME` declares a process change, and may be repeated.
 - The exit code is 0 for a chart, with or without warnings, 1 for data that's refused, 2 for a wrong
   option or a file that can't be read, and 3 if the chart couldn't be written. If a pipe's reader
@@ -71,7 +72,9 @@ report is written from. They don't rule out a panic.
 - No warning holds readings from both sides of a declared process change.
 - Times with and without an offset are refused if they're mixed. Otherwise a baseline is refused for
   its size exactly when it has fewer than 20 samples, and any other is charted if limits can be set
-  from it. When they can be, which NOTES.md says, is only tested.
+  from it.
+- An individuals chart is refused for its moving ranges exactly when changes leave its baseline fewer
+  than 10. When else limits can't be set, which NOTES.md says, is only tested.
 - Among the plotted points, each warning is a whole run of the pattern that it names, as the table
   above has it. Wherever points make a pattern, a warning takes them all in, and no point is reported
   twice under one name. The moving range and S panels raise outliers only.

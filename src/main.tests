@@ -485,6 +485,10 @@ test "an individuals chart is refused with 9 moving ranges, and drawn with 10" w
         + "and its process changes leave 9"
     )
 
+    // The count of samples is checked first.
+    short = "- --baseline 2027-01-04T00:01..2027-01-04 {changes.join(" ")}"
+    expect run_command(short, input: weights([])).stderr.ends_with(" and has them at 19\n")
+
     result = run_command("- {baseline} {changes[..9].join(" ")}", input: weights([]))
     expect result.exit_code == 0 and result.stdout.ends_with("\nNo warnings\n")
     expect result.stdout.contains("\nValue: center 10.50, limits 7.84 to 13.16\n")

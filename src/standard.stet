@@ -10,6 +10,8 @@ import ./samples { Sample, has_change_before }
 import ./stats { Stats }
 import ./times { Time }
 
+const min_ranges = 10
+
 // Only `Standard.fit` makes one, and nothing can change it afterward.
 pub type Standard {
   pub readonly chart: Chart,
@@ -17,6 +19,15 @@ pub type Standard {
   sigma: F64,                       // the standard deviation of the level of a sample of one unit
   pub readonly per: F64 = 1.0,      // a count is plotted as so many in this number of units
   pub readonly rate: Rate? = none,  // the baseline's totals, if it has counts
+}
+
+pub data TooFewRanges { found: Int }
+
+pub TooFewRanges is Shown {
+  fn text(self) -> Text {
+    "the baseline has too few readings: it needs {min_ranges} moving ranges, "
+      + "and its process changes leave {@found}"
+  }
 }
 
 // The baseline lacks the variation that this chart's limits are set from, though it may have other.
@@ -49,6 +60,10 @@ pub fn Standard.fit(kind: Kind, baseline: Baseline, changes: [Time]) -> Standard
     range_count(baseline.samples, changes) >= 10
   }
 
+  claim (fails TooFewRanges)
+    == (charts.choose(kind, baseline) is :individuals
+      and range_count(baseline.samples, changes) < 10)
+
   chart = charts.choose(kind, baseline)
   samples = baseline.samples
   standard = match chart {
@@ -70,7 +85,8 @@ pub spec fn range_count(samples: [Sample], changes: [Time]) -> Int {
 }
 
 fn fit_measurements(chart: Chart, samples: [Sample], sigmas: [F64]) -> Standard {
-  if sigmas.is_empty() { fail NoVariation { chart } }
+  proved require chart is not :individuals or sigmas.size >= 10
+
   center = stats.mean(samples.flat_map(measures.values_in))
   Standard { chart, center, sigma: stats.mean(sigmas) }
 }
@@ -84,7 +100,13 @@ fn fit_counts(chart: Chart, samples: [Sample], per: F64) -> Standard {
 
 // Sigma is estimated over short spans, since a drift would inflate the whole baseline's deviation.
 fn sigmas_between(samples: [Sample], changes: [Time]) -> List<F64> {
-  measures.moving_ranges(samples, changes).filter_map(range => range.map(size => size / d2))
+  claim fails == (range_count(samples, changes) < 10)
+  claim if succeeds { result.size == range_count(samples, changes) }
+
+  ranges = measures.moving_ranges(samples, changes)
+  sigmas = ranges.filter_map(range => range.map(size => size / d2))
+  if sigmas.size < min_ranges { fail TooFewRanges { found: sigmas.size } }
+  sigmas
 }
 
 fn sigmas_within(samples: [Sample]) -> List<F64> {

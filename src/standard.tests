@@ -83,13 +83,15 @@ test "a baseline with no variation is refused" {
 
   expect fitted(:defects, counted(alternating((0, 5), (0, 6)))) fails NoVariation { .. }
   expect fitted(:defectives, counted(alternating((5, 5), (6, 6)))) fails NoVariation { .. }
+}
 
+test "a baseline with a change at every step has no moving ranges" {
   every_minute = List.filled_by(20, at => minute(at))
   expect fitted(
     :measurements,
     measured(alternating([1.0], [2.0])),
     every_minute,
-  ) fails NoVariation { .. }
+  ) fails TooFewRanges { found: 0 }
 }
 
 // Why the baseline is refused, if it is.
