@@ -1,17 +1,7 @@
 # Notes
 
 ## Open questions
-- **How few readings are too few?** The spec gives no number. A baseline needs 20 samples, the usual
-  textbook minimum. Readings that share a time are one sample, so 4 groups of 5 aren't enough.
-- **Does a process change call for new limits?** Here it only ends runs, even inside the baseline. To
-  judge the new process by its own limits, run the command again with a later baseline. A baseline
-  that spans a change has one center for both processes, so if their levels are far apart, every point
-  is an outlier. The alternative is to refuse such a baseline.
-- **Which readings triggered a run that outlasts its minimum?** Here, all of it: a shift of 12 points
-  is one warning that lists the readings of all 12. The alternative is to list the first 9.
-- **What if a later sample has another size?** The baseline fixes the chart, its center and its
-  deviation, and with them the limits for every size. A sample is judged by the limits for its size,
-  except on an individuals chart.
+None.
 
 ## Rules that must always hold
 1. Readings after the baseline never move its limits.
@@ -27,6 +17,14 @@
 8. An individuals chart's limits never rest on fewer than 10 moving ranges.
 
 ## Other rules
+- A baseline needs 20 samples. Readings that share a time are one sample, so 4 groups of 5 aren't enough.
+- A process change ends runs and sets no new limits. To judge the new process by its own limits, run
+  the command again with a later baseline. A baseline may span a change, and then has one center for
+  both processes.
+- A run that outlasts its minimum is listed whole: a shift of 12 points is one warning that lists the
+  readings of all 12.
+- The baseline fixes the chart, its center and its deviation. A later sample gets the limits for its
+  size, except on an individuals chart.
 - A point that's on a limit, to about 15 digits, isn't an outlier. One exactly on the center ends a
   shift, and a tie ends a climb or a fall. Means are compared as decimals, so 0.1 and 0.2 tie with 0.15.
 - Every sample is charted and watched, including those in and before the baseline. A run may cross the
