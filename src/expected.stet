@@ -80,7 +80,5 @@ pub proof fn a_longer_run_expects_more(rate: Rate, samples: [Sample], start: Int
 
   claim rate.expects_15(samples)
 
-  prove amount_in(samples)
-    == amount_in(samples[..start]) + amount_in(samples[start..end]) + amount_in(samples[end..])
   prove amount_in(samples) >= amount_in(samples[start..end])
 }

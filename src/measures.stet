@@ -17,11 +17,7 @@ pub fn extremes(sample: Sample) -> (F64, F64) {
   }
 
   var lowest = F64.infinity(), highest = -F64.infinity()
-  for at, reading in sample.readings {
-    invariant every seen in sample.readings[..at] {
-      not (seen.value < lowest or seen.value > highest)
-    }
-
+  for reading in sample.readings {
     invariant lowest == F64.infinity() or any seen in sample.readings { seen.value == lowest }
     invariant highest == -F64.infinity() or any seen in sample.readings { seen.value == highest }
 

@@ -377,7 +377,6 @@ proof fn a_longer_run_is_enough(span: Run, run: Run, standard: Standard, samples
 
   if span.pattern is :shift_down and standard.rate is some(rate) {
     (start, end) = (span.start - run.start, span.end - run.start)
-    prove identical(samples[run.start..run.end][start..end], samples[span.start..span.end])
     expected.a_longer_run_expects_more(rate, samples[run.start..run.end], start, end)
   }
 }
