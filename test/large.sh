@@ -20,3 +20,17 @@ grep -q '^2. Value: sustained shift up, began at 2027-01-04T00:00:00$' out
 { "$PROGRAM" readings.csv --baseline 2027-01-01..2027-01-01 2> err || echo $? > code; } | head -n 1 > out
 [ "$(cat code)" = 141 ]
 [ ! -s err ]
+
+# A day has 15 defects, so a second, clean day expects exactly 15, however its 0.1s add up in binary.
+awk 'BEGIN {
+  print "time,defects,inspected"
+  for (i = 0; i < 57600; i++) {
+    defects = i < 28800 && i % 1920 == 1919
+    printf "2027-01-%02dT%02d:%02d:%02d,%d,0.1\n", 1 + i / 28800, i / 1200 % 24, i / 20 % 60, i % 20 * 3, defects
+  }
+}' > counts.csv
+
+"$PROGRAM" counts.csv --baseline 2027-01-01..2027-01-01 > out
+[ "$(grep 'in a row' out)" = '  28,800 points in a row are below the center' ]
+sed '$d' counts.csv | "$PROGRAM" - --baseline 2027-01-01..2027-01-01 > out
+grep -q '^15 warnings$' out
