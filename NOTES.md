@@ -31,8 +31,9 @@ None.
   baseline's ends. If the baseline's own points make a pattern, even as part of a longer run, the
   heading has a caution. Their readings still count toward the limits. Only the part of a run that's
   inside the baseline counts toward that caution's 9 points and 15 expected.
-- What's expected in a run is worked out exactly, from each row's amount as it was written. A run that
-  reaches 15 is reported from its first point. One that doesn't gets no warning and no S.
+- What's expected in a run is worked out exactly, from each row's amount as it was written, to 15
+  digits or more. A run that reaches 15 expected is reported from its first point. One that doesn't gets
+  no warning and no S.
 - A sample at the very time of a change belongs to the new process. There's no moving range across a
   change, on the chart or in the limits.
 - An individuals chart is refused if changes leave its baseline fewer than 10 moving ranges, even none.

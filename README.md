@@ -79,7 +79,7 @@ report is written from. They don't rule out a panic.
   above has it. Wherever points make a pattern, a warning takes them all in, and no point is reported
   twice under one name. The moving range and S panels raise outliers only.
 - A whole run of 9 or more counts below the center is a shift exactly when at least 15 were expected in
-  it, with no rounding.
+  it, with no rounding. That the numbers which go into this are the file's own decimals is only tested.
 
 ## What's checked on every call
 Python gives one answer for each group, and leaves out a deviation for just the single readings.
