@@ -15,12 +15,26 @@ None.
 7. A run of counts below the center is a shift exactly when it has 9 points or more and at least 15
    were expected.
 8. An individuals chart's limits never rest on fewer than 10 moving ranges.
+9. Every sample is charted once, under the name in force at its time, or else is counted as not judged.
+10. No reading of one name affects another name's chart, limits or warnings.
+11. A name's limits and warnings are those that a file of just its readings gets, with the same period
+    and changes.
 
 ## Other rules
 - A baseline needs 20 samples. Readings that share a time are one sample, so 4 groups of 5 aren't enough.
-- A process change ends runs and sets no new limits. To judge the new process by its own limits, run
-  the command again with a later baseline. A baseline may span a change, and then has one center for
-  both processes.
+- A plain process change ends runs and sets no new limits. To judge the new process by its own limits,
+  give it a name and a baseline. A baseline may span a change, and then has one center for both
+  processes.
+- A name's section lists every change at whose time it's in force, even one that puts it in force
+  again. A plain change at the moment of a named one goes with the new name. Changes at one moment each
+  get a line, in the command line's order.
+- A name that has a period but no samples is refused, like any short baseline. A `none` with no samples
+  gets `Not judged: 0 readings in 0 samples`, and adds nothing to the count of warnings. Only a named
+  baseline may be `none`.
+- Faults are reported in this order: the options, the file's cells, mixed UTC offsets, and then each
+  name's baseline. Only the last has a name in front.
+- Warnings that begin at one sample are in the order of their panels. Within a panel, a high outlier
+  comes first, and then a low one, a shift, and a climb or a fall.
 - A run that outlasts its minimum is listed whole: a shift of 12 points is one warning that lists the
   readings of all 12.
 - The baseline fixes the chart, its center and its deviation. A later sample gets the limits for its
@@ -60,8 +74,10 @@ None.
 - A time is a date, YYYY-MM-DD, and optionally a time of day. A date alone is its midnight, but at the
   end of `--baseline` it takes in the whole day. Times are compared to the microsecond, and second 60
   is the start of the next minute.
-- Either all times have a UTC offset, in the file and the options, or none do. Without offsets, the
-  hour that repeats when clocks go back can't be told from the first one.
+- Either all times have a UTC offset, in the file and the options, or none do. That includes samples
+  that aren't judged. Two named changes of which only one has an offset are refused for that, and never
+  as being at one moment. Without offsets, the hour that repeats when clocks go back can't be told from
+  the first one.
 - Rows may be in any order. Column names may be in any case, and other columns are ignored, even if
   they share a name. One bad or empty cell refuses the whole file, with its line.
 - So that the arithmetic stays finite and exact, a measurement is within ±1e100, a count is at most
