@@ -141,7 +141,7 @@ spec fn is_on_one_clock(readings: [Reading], period: Period, changes: [Time]) ->
     and every reading in readings { reading.time.has_offset == period.first.has_offset }
 }
 
-fn check_clock(time: Time, period: Period) {
+pub fn check_clock(time: Time, period: Period) {
   if time.has_offset != period.first.has_offset {
     fail MixedClocks { one: time, other: period.first }
   }

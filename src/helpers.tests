@@ -1,8 +1,18 @@
+import ./products { Change, Product }
 import ./readings { Reading }
+import ./schedule { Schedule }
 import ./times { Period, Time }
 
 pub fn time_of(text: Str) -> Time { Time.read(text) else panic("a test's time is valid") }
 pub fn period_of(text: Str) -> Period { Period.read(text) else panic("a test's period is valid") }
+
+// Spaces part the values of each option.
+pub fn schedule_of(baselines: Str, changes: Str = "") -> Schedule {
+  Schedule(
+    baselines.words().map(word => Product.read(word) else panic("a test's baseline is valid")),
+    changes.words().map(word => Change.read(word) else panic("a test's change is valid")),
+  )
+}
 
 // A time on the tests' day, so many minutes after midnight.
 pub fn minute(minutes: Int) -> Time {

@@ -1,13 +1,6 @@
-import ./helpers { minute }
+import ./helpers { minute, schedule_of }
 
 const day = "2027-01-04..2027-01-04"
-
-fn schedule_of(baselines: Str, changes: Str = "") -> Schedule {
-  Schedule(
-    baselines.words().map(word => Product.read(word) else panic("a test's baseline is valid")),
-    changes.words().map(word => Change.read(word) else panic("a test's change is valid")),
-  )
-}
 
 fn refusal(baselines: Str, changes: Str = "") -> Text? {
   _ = schedule_of(baselines, changes) catch e { return "{e}" }

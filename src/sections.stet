@@ -1,0 +1,121 @@
+// Shares a file's readings out among the products, and analyzes each one's by themselves.
+import ./analysis { Analysis, MixedClocks, analyze, check_clock }
+import ./products { Product }
+import ./readings { Dataset, Reading }
+import ./samples { Sample, group }
+import ./schedule { Schedule }
+import ./times { Period, Time }
+
+pub type Outcome = judged(Analysis) | not_judged(List<Sample>)
+
+pub data Section {
+  name: Text?,
+  changes: List<Time>,  // just those at whose time it's in force
+  outcome: Outcome,
+}
+
+pub data RefusedBaseline { name: Text?, reason: Text }
+
+pub RefusedBaseline is Shown {
+  fn text(self) -> Text {
+    if @name is some(name) { "{name}: {@reason}" } else { @reason }
+  }
+}
+
+pub fn judge(dataset: Dataset, schedule: Schedule) -> List<Section> {
+  // Each product has a section, in order. It's the analysis of just that product's readings, with
+  // its period and all of the changes, or else it has those readings as not judged.
+  claim if succeeds {
+    result.size == schedule.products.size
+      and every at, section in result { is_section_for(section, at, dataset, schedule) }
+  }
+
+  // Mixed clocks are refused before any baseline is. Nothing else is refused but a baseline.
+  claim if not is_on_one_clock(dataset.readings, schedule) {
+    fails MixedClocks and analyze never called
+  } else {
+    fails == (analyze failed _)
+  }
+
+  check_clocks(dataset.readings, schedule)
+  changes = schedule.changes.map(change => change.time)
+  var sections = List<Section>()
+  for at, readings in take share_out(dataset.readings, schedule) {
+    invariant sections.size == at and analyze never failed
+    invariant every done, section in sections { is_section_for(section, done, dataset, schedule) }
+
+    Product { name, period } = schedule.products[at]
+    outcome: Outcome = if period is some(during) {
+      :judged(analyze(Dataset { kind: dataset.kind, readings }, during, changes) catch e {
+        fail RefusedBaseline { name, reason: "{e}" }
+      })
+    } else {
+      :not_judged(group(readings))
+    }
+
+    own_changes = changes.filter(change => schedule.product_at(change.moment) == at)
+    sections.push(Section { name, changes: own_changes, outcome })
+  }
+
+  sections
+}
+
+spec fn is_section_for(section: Section, at: Int, dataset: Dataset, schedule: Schedule) -> Bool {
+  own = readings_of(at, dataset.readings, schedule)
+  changes = schedule.changes.map(change => change.time)
+  0 <= at < schedule.products.size
+    and section.name == schedule.products[at].name
+    and section.changes == changes.filter(change => schedule.product_at(change.moment) == at)
+    and match section.outcome {
+      :not_judged(samples) =>
+        schedule.products[at].period is none and identical(samples, group(own))
+      :judged(analysis) => any analyze(analyzed, period, declared) returned made {
+        identical(analysis, made)
+          and analyzed.kind == dataset.kind
+          and identical(analyzed.readings, own)
+          and schedule.products[at].period == period
+          and declared == changes
+      }
+    }
+}
+
+spec fn readings_of(at: Int, readings: [Reading], schedule: Schedule) -> [Reading] {
+  readings.filter(reading => schedule.product_at(reading.time.moment) == at)
+}
+
+fn share_out(readings: [Reading], schedule: Schedule) -> List<List<Reading>> {
+  claim result.size == schedule.products.size
+  claim every at, share in result { identical(share, readings_of(at, readings, schedule)) }
+
+  var shares = List.filled(schedule.products.size, List<Reading>())
+  for done, reading in readings {
+    invariant shares.size == schedule.products.size
+    invariant every at, share in shares {
+      identical(share, readings_of(at, readings[..done], schedule))
+    }
+
+    shares[schedule.product_at(reading.time.moment)].push(reading)
+  }
+
+  shares
+}
+
+spec fn is_on_one_clock(readings: [Reading], schedule: Schedule) -> Bool {
+  any has_offset: Bool {
+    (every product in schedule.products {
+      if product.period is some(period) { period.first.has_offset == has_offset }
+    })
+      and (every change in schedule.changes { change.time.has_offset == has_offset })
+      and every reading in readings { reading.time.has_offset == has_offset }
+  }
+}
+
+// This comes first, since times that can't be compared could put a sample under the wrong name.
+fn check_clocks(readings: [Reading], schedule: Schedule) {
+  claim succeeds == is_on_one_clock(readings, schedule)
+
+  periods = schedule.products.filter_map(product => product.period)
+  for period in periods { check_clock(period.first, periods[0]) }
+  for change in schedule.changes { check_clock(change.time, periods[0]) }
+  for reading in readings { check_clock(reading.time, periods[0]) }
+}
