@@ -13,7 +13,6 @@ import ./times { Period, Time }
 pub data Analysis {
   kind: Kind,
   samples: List<Sample>,
-  changes: List<Time>,
   baseline: Baseline,
   standard: Standard,
   panels: List<Panel>,
@@ -39,7 +38,6 @@ pub fn analyze(dataset: Dataset, period: Period, changes: [Time]) -> Analysis {
   claim if succeeds {
     (last Standard.fit returned fitted and identical(result.standard, fitted))
       and result.kind == dataset.kind
-      and result.changes == changes
       and identical(result.samples, group(dataset.readings))
       and identical(result.baseline.samples, samples_during(dataset.readings, period))
   }
@@ -108,7 +106,7 @@ pub fn analyze(dataset: Dataset, period: Period, changes: [Time]) -> Analysis {
     panels.push(Panel(standard, spread, samples, changes))
   }
 
-  Analysis { kind, samples, changes, baseline, standard, panels }
+  Analysis { kind, samples, baseline, standard, panels }
 }
 
 // Whether the baseline's own points make a pattern, which suggests that things didn't run well.

@@ -1,11 +1,10 @@
 // Tries the spec's rules on whole analyses of generated data, with the real Python.
 import random
 import ./charts { Chart }
-import ./helpers { alternating, counted, first_minutes, measured, minute }
+import ./helpers { alternating, counted, first_minutes, measured, minute, report_of }
 import ./model { Model, is_same_point }
 import ./patterns { Pattern, Run }
 import ./readings { Reading }
-import ./report
 import ./trials { Counts, Trial }
 
 type Later = Int where 20 <= it < 30
@@ -42,7 +41,7 @@ test "later readings and changes never move the limits" (later: [(Later, u8, u8)
 }
 
 fn printed_limits(analysis: Analysis) -> List<Text> {
-  report.write(analysis).lines().filter(line => line.contains(", limits ")).map(line => "{line}")
+  report_of(analysis).lines().filter(line => line.contains(", limits ")).map(line => "{line}")
 }
 
 // Readings in a straight line, which make runs far more often than separate random ones would.
@@ -229,5 +228,5 @@ test "the most extreme numbers that a file may have give a finite chart" {
 
   points = analysis.panels.flat_map(panel => panel.slots.filter_map(slot => slot.point))
   expect points.all(point => (point.value + point.limits.lower + point.limits.upper).is_finite())
-  expect not report.write(analysis).contains("NaN")
+  expect not report_of(analysis).contains("NaN")
 }

@@ -1,6 +1,9 @@
+import ./analysis { Analysis }
 import ./products { Change, Product }
 import ./readings { Reading }
+import ./report
 import ./schedule { Schedule }
+import ./sections { Section }
 import ./times { Period, Time }
 
 pub fn time_of(text: Str) -> Time { Time.read(text) else panic("a test's time is valid") }
@@ -12,6 +15,11 @@ pub fn schedule_of(baselines: Str, changes: Str = "") -> Schedule {
     baselines.words().map(word => Product.read(word) else panic("a test's baseline is valid")),
     changes.words().map(word => Change.read(word) else panic("a test's change is valid")),
   )
+}
+
+// The report of a run without names or changes.
+pub fn report_of(analysis: Analysis) -> Text {
+  report.write([Section { name: none, changes: [], outcome: :judged(analysis) }])
 }
 
 // A time on the tests' day, so many minutes after midnight.

@@ -1,12 +1,14 @@
-// spc FILE --baseline FROM..TO [--change TIME]...
+// spc FILE --baseline [NAME=]FROM..TO... [--change [NAME=]TIME]...
 import cli
 import io
 import system
 import ./analysis { analyze }
+import ./products { Change, Product }
 import ./readings
 import ./report
+import ./schedule { Schedule }
+import ./sections { judge }
 import ./standard
-import ./times { Period, Time }
 
 // Draws a control chart, and names the pattern behind every warning.
 //
@@ -14,21 +16,28 @@ import ./times { Period, Time }
 //   time,value                 for measurements
 //   time,defective,inspected   for units that failed
 //   time,defects[,inspected]   for flaws, of which a unit may have many
+//
+// To chart each product by its own limits, name the baselines. The first is in force at the start.
+//   --baseline NAME=FROM..TO   sets its limits from its own samples in that period
+//   --baseline NAME=none       leaves its samples unjudged
+//   --change NAME=TIME         puts it in force, from that time until the next named change
+// A NAME begins with an ASCII letter or digit, and may also have dots, dashes and underscores.
 data Options {
   file: cli.FileOrDash,
-  baseline: Period,     // when things ran well, such as 2027-01-04T06:00..2027-01-04T16:00
-  changes: List<Time>,  // when the process was changed
+  products: List<Product>,  // required: when things ran well, such as 2027-01-04..2027-01-05T16:00
+  changes: List<Change>,    // when the process was changed
 }
 
 Options is cli.Cli {
-  file as "FILE", baseline as "--baseline PERIOD", changes as "--change TIME"
+  file as "FILE", products as "--baseline PERIOD", changes as "--change TIME"
 }
 
 // No other code, such as the report's, may set limits of its own.
 claim never uses standard.Standard.fit except [analyze]
+claim never uses analyze except [judge]
 
-fn chart(input: [u8], options: Options) -> Text {
-  report.write(analyze(readings.parse(input), options.baseline, options.changes))
+fn chart(input: [u8], schedule: Schedule) -> Text {
+  report.write(judge(readings.parse(input), schedule))
 }
 
 fn report_error(exit_code: u8, message: Str) -> u8 {
@@ -38,15 +47,18 @@ fn report_error(exit_code: u8, message: Str) -> u8 {
 fn main() -> u8 {
   claim before readings.parse(bytes) { last io.Reader.read_all returned all and bytes == all }
 
-  // The analysis gets the readings as they were parsed, and the user's own baseline and changes.
-  claim before analyze(dataset, period, changes) {
+  // The readings are judged as they were parsed, by the user's own baselines and changes.
+  claim before judge(dataset, schedule) {
     (last readings.parse returned parsed and identical(dataset, parsed))
       and any cli.read<Options>(_, _, _, _, _) returned options {
-        period == options.baseline and changes == options.changes
+        schedule.products == options.products and schedule.changes == options.changes
       }
   }
 
-  claim before report.write(analysis) { last analyze returned made and identical(analysis, made) }
+  claim before report.write(sections) { last judge returned made and identical(sections, made) }
+
+  // Options that don't fit together get no chart, and the exit code says so.
+  claim if Schedule.new failed _ { result == 2 and report.write never called }
 
   // Apart from a request such as --help, which `cli.read` fails on, 0 means that there's a chart.
   claim if result == 0 {
@@ -54,19 +66,23 @@ fn main() -> u8 {
   }
 
   // What's refused gets no chart, and the exit code says so.
-  claim if readings.parse failed _ or analyze failed _ { result == 1 and report.write never called }
+  claim if readings.parse failed _ or judge failed _ { result == 1 and report.write never called }
 
   // Nothing else is refused.
   claim if result == 1 {
-    cli.read<Options> failed _ or readings.parse failed _ or analyze failed _
+    cli.read<Options> failed _ or readings.parse failed _ or judge failed _
   }
 
   options = cli.read<Options>("spc", reject_repeats: true) catch e { return cli.report(e) }
+  schedule = Schedule(options.products, options.changes) catch e {
+    return report_error(2, "{e} (see --help)")
+  }
+
   input = (io.reader_or_stdin(options.file.path()).read_all()) catch e {
     return report_error(2, "{e}")
   }
 
-  output = chart(input, options) catch e { return report_error(1, "{e}") }
+  output = chart(input, schedule) catch e { return report_error(1, "{e}") }
   io.with_stdout(add => add(output)) catch e {
     return report_error(3, "the output is incomplete: {e}")
   }

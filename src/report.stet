@@ -1,4 +1,4 @@
-// Puts an analysis into words.
+// Puts each product's analysis into words, with one list of all their warnings.
 import unicode
 import ./analysis { Analysis }
 import ./charts { Measure }
@@ -6,14 +6,45 @@ import ./drawing
 import ./panels { Panel, Warning }
 import ./patterns { Run }
 import ./readings { Kind, Reading }
+import ./samples { Sample }
 import ./scale { Scale }
+import ./sections { Section }
 import ./standard { Standard }
+import ./times { Time }
 
-// A warning's text, and the position of the sample at which it began.
-type Entry { start: Int, text: Text }
+// A warning's text, and when it began.
+type Entry { began: Moment, text: Text }
 
-pub fn write(analysis: Analysis) -> Text {
-  var text = heading(analysis), entries = List<Entry>()
+pub fn write(sections: [Section]) -> Text {
+  var text = "", entries = List<Entry>(), unjudged = 0
+  for section in sections {
+    if section.name is some(name) { text.add("== {name} ==\n") }
+    match section.outcome {
+      :judged(analysis) => {
+        text.add(heading(analysis, section.changes))
+        add_panels(edit text, edit entries, analysis, section.name)
+      }
+      :not_judged(samples) => {
+        text.add("Not judged: {tally(samples)}\n")
+        unjudged += samples.size
+      }
+    }
+
+    text.add("\n")
+  }
+
+  text.add("{drawing.legend}\n\n")
+  text.add(if entries.is_empty() { "No warnings" } else { entries.size.with_noun("warning") })
+  if unjudged > 0 { text.add(" ({unjudged.with_noun("sample")} not judged)") }
+  text.add("\n")
+
+  entries.sort_by(entry => entry.began)
+  for at, entry in entries { text.add("\n{at + 1}. {entry.text}") }
+  text
+}
+
+fn add_panels(edit text: Text, edit entries: List<Entry>, analysis: Analysis, product: Text?) {
+  prefix = product.map(name => "{name}: ") else ""
   units = analysis.baseline.usual_units()
   for panel in analysis.panels {
     name = measure_name(analysis.standard, panel.measure)
@@ -27,24 +58,20 @@ pub fn write(analysis: Analysis) -> Text {
     text.add(drawing.draw(analysis, panel, scale))
     for warning in panel.warnings {
       description = describe(analysis, panel, warning, scale)
-      entries.push(Entry { start: warning.run.start, text: "{name}: {description}" })
+      began = analysis.samples[warning.run.start].time.moment
+      entries.push(Entry { began, text: "{prefix}{name}: {description}" })
     }
   }
-
-  text.add("\n{drawing.legend}\n")
-  entries.sort_by(entry => entry.start)
-  text.add(
-    "\n{if entries.is_empty() { "No warnings" } else { entries.size.with_noun("warning") }}\n"
-  )
-  for at, entry in entries { text.add("\n{at + 1}. {entry.text}") }
-  text
 }
 
-fn heading(analysis: Analysis) -> Text {
-  samples = analysis.baseline.samples
+fn tally(samples: [Sample]) -> Text {
   reading_count = samples.sum(sample => sample.readings.size)
+  "{reading_count.with_noun("reading")} in {samples.size.with_noun("sample")}"
+}
+
+fn heading(analysis: Analysis, changes: [Time]) -> Text {
   var text = "{analysis.standard.chart.title}\n"
-  text.add("Baseline: {reading_count.with_noun("reading")} in {samples.size.with_noun("sample")}, ")
+  text.add("Baseline: {tally(analysis.baseline.samples)}, ")
   text.add("from {analysis.baseline.first_time()} to {analysis.baseline.last_time()}\n")
   if analysis.has_warning_within_baseline() {
     text.add(
@@ -52,9 +79,7 @@ fn heading(analysis: Analysis) -> Text {
     )
   }
 
-  for change in analysis.changes.sorted_by(time => time.moment) {
-    text.add("Process change: {change}\n")
-  }
+  for change in changes.sorted_by(time => time.moment) { text.add("Process change: {change}\n") }
 
   text
 }

@@ -1,12 +1,13 @@
 import ./analysis { analyze }
-import ./helpers { alternating, counted, first_minutes, measured }
+import ./helpers { alternating, counted, first_minutes, measured, report_of }
 import ./readings { Dataset }
 
 // The two numbers in an outlier's evidence stand as it says they do, and each is right to within a
 // hundredth of the distance between the usual limits.
 fn check_evidence(dataset: Dataset) {
   analysis = analyze(dataset, first_minutes(20), [])
-  sentences = write(analysis).lines().filter(line => line.contains(" limit of ")).map(x => "{x}")
+  sentences =
+    report_of(analysis).lines().filter(line => line.contains(" limit of ")).map(x => "{x}")
   var outliers = List<(Int, F64, F64, F64)>()
   for panel in analysis.panels {
     usual = analysis.standard.limits(panel.measure, analysis.baseline.usual_units())

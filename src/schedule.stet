@@ -28,8 +28,8 @@ pub BadOptions is Shown {
   fn text(self) -> Text {
     match self {
       :no_baseline => "--baseline is needed"
-      :malformed_name(name) => "{json.encode(name)} isn't a name: it must begin with an ASCII "
-        + "letter or digit, and have only those, -, _ and ."
+      :malformed_name(name) => "{json.encode(name)} isn't a name: it may have ASCII letters, "
+        + "digits, dots, dashes and underscores, and must begin with a letter or digit"
       :repeated(none) => "--baseline was given twice"
       :repeated(some(name)) => "--baseline was given twice for {name}"
       :unnamed_beside(name) => "a --baseline with no name can't be given beside the one for {name}"

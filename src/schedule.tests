@@ -8,8 +8,8 @@ fn refusal(baselines: Str, changes: Str = "") -> Text? {
 }
 
 test "a malformed name is refused, in either option" {
-  message = `"a/b" isn't a name: it must begin with an ASCII letter or digit, `
-    + "and have only those, -, _ and ."
+  message = `"a/b" isn't a name: it may have ASCII letters, digits, dots, dashes and underscores, `
+    + "and must begin with a letter or digit"
   expect refusal("a={day} a/b=none") == message
   expect refusal("a={day}", "a/b=2027-01-04") == message
 }
