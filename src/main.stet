@@ -6,7 +6,7 @@ import ./analysis { analyze }
 import ./products { Change, Product }
 import ./readings
 import ./report
-import ./schedule { Schedule }
+import ./schedule { BadOptions, Schedule }
 import ./sections { judge }
 import ./standard
 
@@ -44,6 +44,21 @@ fn report_error(exit_code: u8, message: Str) -> u8 {
   io.report(exit_code, "spc: {system.unquoted_line(message)}")
 }
 
+fn report_bad_options(problem: BadOptions) -> u8 { report_error(2, "{problem} (see --help)") }
+
+fn takes_name(argument: Str) -> Bool { argument is "--baseline" | "--change" }
+
+// `cli.read` takes a name that begins with a dash for a forgotten value, and doesn't say which.
+fn name_with_dash() -> Text? {
+  args = Env.args()
+  for at in 1..args.size {
+    (name, some(_)) = args[at].cut('=') else continue
+    if takes_name(args[at - 1]) and name.starts_with("-") and not takes_name(name) { return name }
+  }
+
+  none
+}
+
 fn main() -> u8 {
   claim before readings.parse(bytes) { last io.Reader.read_all returned all and bytes == all }
 
@@ -73,10 +88,15 @@ fn main() -> u8 {
     cli.read<Options> failed _ or readings.parse failed _ or judge failed _
   }
 
-  options = cli.read<Options>("spc", reject_repeats: true) catch e { return cli.report(e) }
-  schedule = Schedule(options.products, options.changes) catch e {
-    return report_error(2, "{e} (see --help)")
+  options = cli.read<Options>("spc", reject_repeats: true) catch e {
+    if e.reason is :value_starts_with_dash and name_with_dash() is some(name) {
+      return report_bad_options(:malformed_name(name))
+    }
+
+    return cli.report(e)
   }
+
+  schedule = Schedule(options.products, options.changes) catch e { return report_bad_options(e) }
 
   input = (io.reader_or_stdin(options.file.path()).read_all()) catch e {
     return report_error(2, "{e}")

@@ -641,6 +641,22 @@ test "names that don't fit together exit with 2" with scenarios {
   })
 }
 
+test "a malformed name is given in the message, even if it begins with a dash" with scenarios {
+  name = each("_a", "a=b", "", "-a", "--a")
+  option = each("--baseline {name}=none", change_to(name, 20))
+  with_tool(() => {
+    result = run_on_packs(option)
+    expect result.exit_code == 2 and result.stderr.starts_with("spc: \"{name}\" isn't a name: ")
+  })
+}
+
+test "a forgotten value isn't taken for a name" with scenarios {
+  with_tool(() => {
+    expect run_on_packs("--change --change=2027-01-04").stderr
+      .starts_with("spc: --change needs a value after it")
+  })
+}
+
 test "the help has the named forms" with scenarios {
   form = each("--baseline NAME=FROM..TO", "--baseline NAME=none", "--change NAME=TIME")
   with_tool(() => { expect run_command("--help").stdout.contains(form) })
