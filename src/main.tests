@@ -1,10 +1,11 @@
 // These tests run the real main, and the real Python, on a simulated machine.
 import server/scenarios { CommandResult, run_command }
 import ./charts { Chart }
+import ./drawing { legend }
 import ./helpers { alternating, minute }
-import ./model { Model, ModelPanel, ModelWarning }
+import ./model { Model, ModelPanel, ModelWarning, product_in_force }
 import ./patterns { Limits, Pattern, Point }
-import ./trials { Row, Trial, decimal }
+import ./trials { MixedTrial, Row, Trial, decimal }
 
 const baseline = "--baseline 2027-01-04T00:00..2027-01-04T00:19"
 
@@ -660,4 +661,59 @@ test "a forgotten value isn't taken for a name" with scenarios {
 test "the help has the named forms" with scenarios {
   form = each("--baseline NAME=FROM..TO", "--baseline NAME=none", "--change NAME=TIME")
   with_tool(() => { expect run_command("--help").stdout.contains(form) })
+}
+
+// Charts just these rows, with no names. The others are left blank, so that no line's number moves.
+fn run_alone(mixed: MixedTrial, rows: [Row], first: Int, last: Int) -> CommandResult {
+  alone = Trial { kind: mixed.kind, rows, first, last, changes: mixed.changes.map(each => each.0) }
+  written = alone.file().lines().map(line => "{line}")
+  var lines = [written[0]] + List.filled(mixed.rows.size, "")
+  for at, row in rows { lines[row.line - 1] = written[at + 1] }
+  run_command("- {alone.options()}", input: lines.join("\n"))
+}
+
+// Puts the report together from a run for each product, as a supervisor would have to by hand.
+fn split_by_hand(mixed: MixedTrial) -> CommandResult {
+  var text = "", warnings = List<Text>(), unjudged = 0
+  for product, period in mixed.baselines {
+    text.add("== p{product} ==\n")
+    rows = mixed.rows.filter(row => product_in_force(mixed, row.minute) == product)
+    (first, last) = period else {
+      samples = Set.of(rows.map(row => row.minute)).size
+      text.add("Not judged: {rows.size} readings in {samples} samples\n\n")
+      unjudged += samples
+      continue
+    }
+
+    result = run_alone(mixed, rows, first, last)
+    if result.exit_code != 0 {
+      return refusal("p{product}: {result.stderr.trim_prefix("spc: ").trim_end()}")
+    }
+
+    (chart, some(list)) = result.stdout.cut_text(legend) else panic("a report has a key")
+    others = mixed.changes.filter(change => product_in_force(mixed, change.0) != product)
+    left_out = others.map(change => "Process change: {minute(change.0)}")
+    for line in chart.lines() {
+      if not left_out.has(line) { text.add("{line}\n") }
+    }
+
+    for entry in list.trim().split_text("\n\n")[1..] {
+      warnings.push("p{product}: {entry[entry.find_or_end(' ') + 1..]}")
+    }
+  }
+
+  count = if warnings.is_empty() { "No warnings" } else { warnings.size.with_noun("warning") }
+  note = if unjudged == 0 { "" } else { " ({unjudged} samples not judged)" }
+  text.add("{legend}\n\n{count}{note}\n")
+  warnings.sort_by(warning => warning.cut('\n').0.cut_text("began at ").1 else "")
+  for at, warning in warnings { text.add("\n{at + 1}. {warning}\n") }
+  CommandResult { exit_code: 0, stdout: text }
+}
+
+test "each name gets what a file of just its readings gets" (chart: Chart, seed: u64)
+    with scenarios {
+  mixed = MixedTrial(chart, seed)
+  with_tool(() => {
+    expect run_command("- {mixed.options()}", input: mixed.file()) == split_by_hand(mixed)
+  })
 }

@@ -3,7 +3,7 @@
 import math { pi }
 import ./charts { Chart, Measure }
 import ./patterns { Limits, Pattern, Point }
-import ./trials { Row, Trial }
+import ./trials { MixedTrial, Row, Trial }
 
 // The rows of one minute, in the file's order.
 type Group = List<Row>
@@ -50,6 +50,17 @@ pub fn Model.new(trial: Trial) -> Model {
   })
 
   Model { chart, minutes, panels }
+}
+
+// Goes back a minute at a time, to the latest named change.
+pub fn product_in_force(mixed: MixedTrial, now: Int) -> Int {
+  for earlier in reverse 0..=now {
+    for (time, product) in mixed.changes {
+      if time == earlier and product is some(named) { return named }
+    }
+  }
+
+  0
 }
 
 fn size_of(rows: [Row]) -> F64 { F64(rows.sum(row => row.units)) / 10.0 }

@@ -158,3 +158,64 @@ pub fn Trial.period(self) -> Period { Period { first: minute(@first), last: minu
 pub fn Trial.options(self) -> Text {
   "--baseline {@period()} {@changes.map(change => "--change {minute(change)}").join(" ")}"
 }
+
+// A line that makes several products by turns. The first is named p0, and so on. A product's
+// baseline is a first and a last minute, and a change is a minute and the product that it names.
+pub data MixedTrial {
+  kind: Kind,
+  rows: List<Row>,
+  baselines: List<(Int, Int)?>,
+  changes: List<(Int, Int?)>,
+}
+
+// Cuts a trial for each product into batches, and deals them out in turn. The first product suits
+// this chart, and the others suit any for the same kind of file.
+pub fn MixedTrial.new(chart: Chart, seed: u64) -> MixedTrial {
+  var rng = random.new(seed)
+  kind = kind_for(chart)
+  charts = Chart.all.filter(other => kind_for(other) == kind)
+  (count, batch) = (1 + rng.below(3), 4 + rng.below(40))
+  var mixed = MixedTrial { kind, rows: [], baselines: [], changes: [] }
+  for product in 0..count {
+    trial = Trial(if product == 0 { chart } else { charts[rng.below(charts.size)] }, rng.next())
+    turns = Turns { count, batch, product }
+    mixed.rows.append(trial.rows.map(row => Row { ..row, minute: turns.place(row.minute) }))
+    mixed.changes.append(trial.changes.map(change => (turns.place(change), none)))
+    for start in 0..=trial.rows.map(row => row.minute).sorted()[trial.rows.size - 1] by batch {
+      if turns.place(start) > 0 { mixed.changes.push((turns.place(start), product)) }
+    }
+
+    // Now and then, a baseline is a sample short.
+    last = if rng.below(12) == 0 { trial.last - 1 } else { trial.last }
+    mixed.baselines.push((turns.place(trial.first), turns.place(last)))
+  }
+
+  if count > 1 and rng.below(3) == 0 { mixed.baselines[rng.below(count)] = none }
+  rng.shuffle(edit mixed.changes)
+  rng.shuffle(edit mixed.rows)
+  for at in 0..mixed.rows.size { mixed.rows[at].line = at + 2 }
+  mixed
+}
+
+data Turns { count: Int, batch: Int, product: Int }
+
+// When a minute of the product's own trial comes on the shared line.
+fn Turns.place(self, own: Int) -> Int { (own / @batch * @count + @product) * @batch + own % @batch }
+
+pub fn MixedTrial.file(self) -> Text {
+  Trial { kind: @kind, rows: @rows, first: 0, last: 0, changes: [] }.file()
+}
+
+pub fn MixedTrial.options(self) -> Text {
+  var options = List<Text>()
+  for at, baseline in @baselines {
+    period = baseline.map(((first, last)) => "{minute(first)}..{minute(last)}") else "none"
+    options.push("--baseline p{at}={period}")
+  }
+
+  for (time, product) in @changes {
+    options.push("--change {product.map(at => "p{at}=") else ""}{minute(time)}")
+  }
+
+  options.join(" ")
+}
