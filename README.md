@@ -28,6 +28,7 @@ Time runs down the page. These are parts of [the whole output](examples/fill-wei
 - `--baseline FROM..TO` includes both ends, and needs at least 20 samples. An individuals chart also
   needs 10 moving ranges there, and has none across a process change.
 - `--change TIME` declares a process change, and may be repeated.
+- Both may have a name in front, to chart [several products](#several-products).
 - The exit code is 0 for a chart, with or without warnings, 1 for data that's refused, 2 for a wrong
   option or a file that can't be read, and 3 if the chart couldn't be written. If a pipe's reader
   stops early, as `head` does, it's 141.
@@ -51,14 +52,71 @@ defective units. That's the baseline's total count, divided by its total amount 
 run's. The price is that at 0.3 defects a sample, an improvement takes 50 samples to show. A shift up
 needs just its 9 points, since it's the costly one to miss.
 
+## Several products
+Name the baselines, and one run charts each product by its own limits. Here the line changes over from
+500 g packs to 750 g at 09:35, and returns at 13:35:
+
+    tmp/main examples/changeover.csv \
+      --baseline 500g=2027-01-05T06:00..2027-01-05T09:10 \
+      --baseline 750g=2027-01-05T09:40..2027-01-05T12:50 \
+      --change 750g=2027-01-05T09:35 --change 500g=2027-01-05T13:35
+
+Each name gets a section, and the warnings are in one list, in the order in which they began. These are
+parts of [the whole output](examples/changeover.txt):
+
+    == 500g ==
+    ...
+    Value: center 500.05, limits 498.69 to 501.41
+    ...
+    2027-01-05 09:30  500.70         :           |     o     :
+                             ----------------------------------------- process change
+    2027-01-05 13:40  500.10         :           |o          :
+    ...
+    == 750g ==
+    ...
+    Value: center 749.78, limits 747.37 to 752.19
+    ...
+    2027-01-05 13:20  747.10        X:           |           :         low outlier
+    ...
+    2 warnings
+
+    1. 750g: Value: low outlier, began at 2027-01-05 13:20
+      747.10 is below the lower limit of 747.37
+      line 46  2027-01-05 13:20  747.1
+
+    2. 500g: Value: high outlier, began at 2027-01-05 14:50
+      501.50 is above the upper limit of 501.41
+      line 55  2027-01-05 14:50  501.5
+
+- A name is an ASCII letter or digit, followed by any number of those, `-`, `_` or `.`. Case matters.
+- `--change NAME=TIME` is a process change that also puts that name in force, from that very time until
+  the next named change. Before any, the first baseline on the command line is in force. A plain change
+  keeps the name in force, and changes may be given in any order.
+- A sample belongs to the name in force at its time, and a name's baseline is just its own samples in
+  its period. So periods may overlap, and a baseline may gather several short batches.
+- A product that comes back gets its old limits, and its runs and moving ranges start afresh.
+- `--baseline NAME=none` is for a product with too little data yet. Its samples are only counted, as in
+  `No warnings (4 samples not judged)`.
+- If any baseline is refused, so is the whole file, and the message names the first such.
+- The exit code is 2 for a malformed name, two baselines of one name, an unnamed baseline beside any
+  other, a change whose name has no baseline, two names put in force at one moment, or baselines that
+  are all `none`.
+
 ## What's proved
-The proofs about the data start at the parsed readings and options, and end at the analysis that the
-report is written from. They don't rule out a panic.
-- All that was read is parsed. An analysis gets the readings as they were parsed, and the baseline and
-  the changes as they were given.
-- Once the options are accepted, the command exits with 0 only if it has printed the report of that
-  analysis. It exits with 1 exactly when the parsing or the analysis refuses the data, and then it
-  writes no report.
+The proofs about the data start at the parsed readings and options, and end at the analyses that the
+report is written from. They don't rule out a panic. A run without names counts as one product.
+- Baselines and changes that could be read are refused, with exit code 2, exactly when there's no
+  baseline or they have one of the faults listed just above. Which names are well formed is only tested.
+- All that was read is parsed. Every reading goes, as it was parsed, to the one product that's in force
+  at its time. Each product has one section, in the command line's order.
+- A product with a period gets the analysis of just its own readings, with that period and all of the
+  changes as they were given. So no other product's reading goes into its chart, limits or warnings.
+  A `none` keeps all of its samples, as not judged.
+- Once the options are accepted, the command exits with 0 only if it has printed the report of those
+  sections. It exits with 1 exactly when the parsing, the check of UTC offsets or an analysis refuses
+  the data, and then it writes no report. Which name the message gives is only tested.
+
+Of each product's analysis:
 - The center and the deviation behind the limits are worked out once, from exactly the baseline
   period's readings and the declared changes. Adding later readings anywhere in the file leaves those
   readings the same. Every point's limits come from that one standard and its sample's size alone.
@@ -70,9 +128,9 @@ report is written from. They don't rule out a panic.
   those that are beyond its limit.
 - On an individuals chart, every reading beyond a limit is in such a warning, and no other reading is.
 - No warning holds readings from both sides of a declared process change.
-- Times with and without an offset are refused if they're mixed. Otherwise a baseline is refused for
-  its size exactly when it has fewer than 20 samples, and any other is charted if limits can be set
-  from it.
+- Times with and without an offset are refused if they're mixed, even across products. That the two
+  ends of one period agree is only tested. Otherwise a baseline is refused for its size exactly when it
+  has fewer than 20 samples, and any other is charted if limits can be set from it.
 - An individuals chart is refused for its moving ranges exactly when changes leave its baseline fewer
   than 10. When else limits can't be set, which NOTES.md says, is only tested.
 - Among the plotted points, each warning is a whole run of the pattern that it names, as the table
@@ -95,4 +153,7 @@ Nothing is proved about Python, including that it gives the same answer for the 
   the readings listed under each warning, where it began, its marks and the caution are compared with
   the model's. Other tests check that an outlier's printed value is past its printed limit, however
   close they are, and that the caution depends on the baseline's readings alone.
+- **The report of several products:** its sections, the order of its warnings and the count of samples
+  not judged. On generated lines of up to three products, it's compared with one that's put together
+  from a separate run on each product's readings.
 - **Reading** the file, the times and the options.
