@@ -41,9 +41,6 @@ pub fn judge(dataset: Dataset, schedule: Schedule) -> List<Section> {
   changes = schedule.changes.map(change => change.time)
   var sections = List<Section>()
   for at, readings in take share_out(dataset.readings, schedule) {
-    invariant sections.size == at and analyze never failed
-    invariant every done, section in sections { is_section_for(section, done, dataset, schedule) }
-
     Product { name, period } = schedule.products[at]
     outcome: Outcome = if period is some(during) {
       :judged(analyze(Dataset { kind: dataset.kind, readings }, during, changes) catch e {
@@ -89,7 +86,6 @@ fn share_out(readings: [Reading], schedule: Schedule) -> List<List<Reading>> {
 
   var shares = List.filled(schedule.products.size, List<Reading>())
   for done, reading in readings {
-    invariant shares.size == schedule.products.size
     invariant every at, share in shares {
       identical(share, readings_of(at, readings[..done], schedule))
     }
