@@ -1,7 +1,11 @@
 # Notes
 
 ## Open questions
-None.
+- Should a warning that straddles `--since` list its earlier readings? The ticket says that the warnings
+  don't go back over them. But cutting the list would break rule 2, which is in SPEC.md, and dropping the
+  warning would hide a shift that's still going on, against rule 5. So it's listed whole, from where it
+  began. The same goes for a moving range's outlier at the first sample shown, which lists the sample
+  before. The panels never go back.
 
 ## Rules that must always hold
 1. Readings after the baseline never move its limits.
@@ -9,16 +13,19 @@ None.
 3. A run never continues across a declared process change.
 4. A baseline with too few readings is refused.
 5. Every outlier, sustained shift and steady climb is reported once, under its name and from where it
-   began, and nothing else raises a warning.
+   began, and nothing else raises a warning. `--since` leaves out just those that ended before its time.
 6. On an individuals chart, every reading beyond a limit is listed in an outlier warning of the Value
-   panel, and no other reading is.
+   panel, and no other reading is. With `--since`, that's every such reading from its time on.
 7. A run of counts below the center is a shift exactly when it has 9 points or more and at least 15
    were expected.
 8. An individuals chart's limits never rest on fewer than 10 moving ranges.
 9. Every sample is charted once, under the name in force at its time, or else is counted as not judged.
+   With `--since`, that's every sample from its time on.
 10. No reading of one name affects another name's chart, limits or warnings.
 11. A name's limits and warnings are those that a file of just its readings gets, with the same period
     and changes.
+12. `--since` never changes the kind of chart or its limits, and never gets a refused file accepted.
+13. A run without `--since` prints the full report, with nothing added.
 
 ## Other rules
 - A baseline needs 20 samples. Readings that share a time are one sample, so 4 groups of 5 aren't enough.
@@ -31,6 +38,13 @@ None.
 - A name that has a period but no samples is refused, like any short baseline. A `none` with no samples
   gets `Not judged: 0 readings in 0 samples`, and adds nothing to the count of warnings. Only a named
   baseline may be `none`.
+- With `--since`, a row is just as in the full report, with its scale, column widths and marks. So a run
+  that began earlier has its S, C or F, but no row that says "begins".
+- With `--since`, the dividers "process change" and "baseline begins" stay or go with the sample below
+  them, and "baseline ends" with the one above. So a change from before that time may have a divider,
+  though the heading leaves it out.
+- With `--since`, a `none` with no samples from that time on counts 0 of them. Only a product with a
+  period gets `No samples to show`, and then its process changes and its caution aren't given.
 - Faults are reported in this order: the options, the file's cells, mixed UTC offsets, and then each
   name's baseline. Only the last has a name in front.
 - Warnings that begin at one sample are in the order of their panels. Within a panel, a high outlier
@@ -74,10 +88,10 @@ None.
 - A time is a date, YYYY-MM-DD, and optionally a time of day. A date alone is its midnight, but at the
   end of `--baseline` it takes in the whole day. Times are compared to the microsecond, and second 60
   is the start of the next minute.
-- Either all times have a UTC offset, in the file and the options, or none do. That includes samples
-  that aren't judged. Two named changes of which only one has an offset are refused for that, and never
-  as being at one moment. Without offsets, the hour that repeats when clocks go back can't be told from
-  the first one.
+- Either all times have a UTC offset, in the file and the options, or none do. That includes `--since`,
+  and samples that aren't judged or shown. Two named changes of which only one has an offset are refused
+  for that, and never as being at one moment. Without offsets, the hour that repeats when clocks go back
+  can't be told from the first one.
 - Rows may be in any order. Column names may be in any case, and other columns are ignored, even if
   they share a name. One bad or empty cell refuses the whole file, with its line.
 - So that the arithmetic stays finite and exact, a measurement is within ±1e100, a count is at most
