@@ -3,7 +3,9 @@
 import ./analysis { Analysis }
 import ./panels { Panel }
 import ./patterns { Limits, Pattern, Point }
+import ./recent
 import ./scale { Scale, width }
+import ./times { Time }
 
 pub const legend = """
   Key: | center   : limit   o ordinary   < > off the scale
@@ -47,12 +49,14 @@ fn annotate(panel: Panel) -> List<Annotation> {
   annotations
 }
 
-pub fn draw(analysis: Analysis, panel: Panel, scale: Scale) -> Text {
+// The rows from before `since` are left out, but the widths and marks still go by all of them.
+pub fn draw(analysis: Analysis, panel: Panel, scale: Scale, since: Time?) -> Text {
   labels = row_labels(analysis, panel, scale)
   margin = labels[0].size
   annotations = annotate(panel)
   var text = ""
-  for at, slot in panel.slots {
+  for at in recent.first_sample(analysis.samples, since)..panel.slots.size {
+    slot = panel.slots[at]
     moment = analysis.samples[at].time.moment
     if slot.follows_change { text.add(divider(margin, "process change")) }
     if moment == analysis.baseline.first_time().moment {

@@ -19,7 +19,7 @@ pub fn schedule_of(baselines: Str, changes: Str = "") -> Schedule {
 
 // The report of a run without names or changes.
 pub fn report_of(analysis: Analysis) -> Text {
-  report.write([Section { name: none, changes: [], outcome: :judged(analysis) }])
+  report.write([Section { name: none, changes: [], outcome: :judged(analysis) }], none)
 }
 
 // A time on the tests' day, so many minutes after midnight.

@@ -1,4 +1,4 @@
-// spc FILE --baseline [NAME=]FROM..TO... [--change [NAME=]TIME]...
+// spc FILE --baseline [NAME=]FROM..TO... [--change [NAME=]TIME]... [--since TIME]
 import cli
 import io
 import system
@@ -9,6 +9,7 @@ import ./report
 import ./schedule { BadOptions, Schedule }
 import ./sections { judge }
 import ./standard
+import ./times { Time }
 
 // Draws a control chart, and names the pattern behind every warning.
 //
@@ -26,18 +27,22 @@ data Options {
   file: cli.FileOrDash,
   products: List<Product>,  // required: when things ran well, such as 2027-01-04..2027-01-05T16:00
   changes: List<Change>,    // when the process was changed
+  since: Time?,             // show just what has happened from this time on, by the same limits
 }
 
 Options is cli.Cli {
-  file as "FILE", products as "--baseline PERIOD", changes as "--change TIME"
+  file as "FILE",
+  products as "--baseline PERIOD",
+  changes as "--change TIME",
+  since as "--since TIME"
 }
 
 // No other code, such as the report's, may set limits of its own.
 claim never uses standard.Standard.fit except [analyze]
 claim never uses analyze except [judge]
 
-fn chart(input: [u8], schedule: Schedule) -> Text {
-  report.write(judge(readings.parse(input), schedule))
+fn chart(input: [u8], schedule: Schedule, since: Time?) -> Text {
+  report.write(judge(readings.parse(input), schedule), since)
 }
 
 fn report_error(exit_code: u8, message: Str) -> u8 {
@@ -70,7 +75,10 @@ fn main() -> u8 {
       }
   }
 
-  claim before report.write(sections) { last judge returned made and identical(sections, made) }
+  claim before report.write(sections, since) {
+    (last judge returned made and identical(sections, made))
+      and any cli.read<Options>(_, _, _, _, _) returned options { since == options.since }
+  }
 
   // Options that don't fit together get no chart, and the exit code says so.
   claim if Schedule.new failed _ { result == 2 and report.write never called }
@@ -102,7 +110,7 @@ fn main() -> u8 {
     return report_error(2, "{e}")
   }
 
-  output = chart(input, schedule) catch e { return report_error(1, "{e}") }
+  output = chart(input, schedule, options.since) catch e { return report_error(1, "{e}") }
   io.with_stdout(add => add(output)) catch e {
     return report_error(3, "the output is incomplete: {e}")
   }

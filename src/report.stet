@@ -6,6 +6,7 @@ import ./drawing
 import ./panels { Panel, Warning }
 import ./patterns { Run }
 import ./readings { Kind, Reading }
+import ./recent
 import ./samples { Sample }
 import ./scale { Scale }
 import ./sections { Section }
@@ -15,18 +16,23 @@ import ./times { Time }
 // A warning's text, and when it began.
 type Entry { began: Moment, text: Text }
 
-pub fn write(sections: [Section]) -> Text {
+pub fn write(sections: [Section], since: Time?) -> Text {
   var text = "", entries = List<Entry>(), unjudged = 0
+  if since is some(start) { text.add("Since {start}\n\n") }
   for section in sections {
     if section.name is some(name) { text.add("== {name} ==\n") }
     match section.outcome {
+      :judged(analysis) if recent.first_sample(analysis.samples, since) == analysis.samples.size =>
+        text.add("No samples to show\n")
       :judged(analysis) => {
-        text.add(heading(analysis, section.changes))
-        add_panels(edit text, edit entries, analysis, section.name)
+        changes = section.changes.filter(change => recent.has_time(change, since))
+        text.add(heading(analysis, changes))
+        add_panels(edit text, edit entries, analysis, section.name, since)
       }
       :not_judged(samples) => {
-        text.add("Not judged: {tally(samples)}\n")
-        unjudged += samples.size
+        shown = samples[recent.first_sample(samples, since)..]
+        text.add("Not judged: {tally(shown)}\n")
+        unjudged += shown.size
       }
     }
 
@@ -43,7 +49,13 @@ pub fn write(sections: [Section]) -> Text {
   text
 }
 
-fn add_panels(edit text: Text, edit entries: List<Entry>, analysis: Analysis, product: Text?) {
+fn add_panels(
+  edit text: Text,
+  edit entries: List<Entry>,
+  analysis: Analysis,
+  product: Text?,
+  since: Time?,
+) {
   prefix = product.map(name => "{name}: ") else ""
   units = analysis.baseline.usual_units()
   for panel in analysis.panels {
@@ -55,8 +67,9 @@ fn add_panels(edit text: Text, edit entries: List<Entry>, analysis: Analysis, pr
     text.add(
       if analysis.standard.chart is :individuals { "\n" } else { " for a sample of {units}\n" }
     )
-    text.add(drawing.draw(analysis, panel, scale))
+    text.add(drawing.draw(analysis, panel, scale, since))
     for warning in panel.warnings {
+      if not recent.has_warning(warning, analysis.samples, since) { continue }
       description = describe(analysis, panel, warning, scale)
       began = analysis.samples[warning.run.start].time.moment
       entries.push(Entry { began, text: "{prefix}{name}: {description}" })
