@@ -42,7 +42,7 @@ claim never uses standard.Standard.fit except [analyze]
 claim never uses analyze except [judge]
 
 fn chart(input: [u8], schedule: Schedule, since: Time?) -> Text {
-  report.write(judge(readings.parse(input), schedule), since)
+  report.write(judge(readings.parse(input), schedule, since), since)
 }
 
 fn report_error(exit_code: u8, message: Str) -> u8 {
@@ -68,10 +68,12 @@ fn main() -> u8 {
   claim before readings.parse(bytes) { last io.Reader.read_all returned all and bytes == all }
 
   // The readings are judged as they were parsed, by the user's own baselines and changes.
-  claim before judge(dataset, schedule) {
+  claim before judge(dataset, schedule, since) {
     (last readings.parse returned parsed and identical(dataset, parsed))
       and any cli.read<Options>(_, _, _, _, _) returned options {
-        schedule.products == options.products and schedule.changes == options.changes
+        schedule.products == options.products
+          and schedule.changes == options.changes
+          and since == options.since
       }
   }
 

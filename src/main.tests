@@ -844,3 +844,19 @@ test "a malformed or repeated --since exits with 2" with scenarios {
 test "the help has --since" with scenarios {
   with_tool(() => { expect run_command("--help").stdout.contains("--since TIME") })
 }
+
+test "--since has a UTC offset just if the other times do" with scenarios {
+  advice = "can't be compared: give every time a UTC offset, or none"
+  zoned = two_outliers().replace(",", "Z,").replace("timeZ", "time")
+  options = "- --baseline {minute(0)}Z..{minute(19)}Z"
+  with_tool(() => {
+    expect run_command("- {baseline} {since(24)}Z", input: two_outliers())
+      == refusal("{minute(24)}Z and {minute(0)} {advice}")
+    expect run_command("{options} {since(24)}", input: zoned)
+      == refusal("{minute(24)} and {minute(0)}Z {advice}")
+
+    output = run_command("{options} --since 2027-01-04T02:24+02:00", input: zoned).stdout
+    expect output.starts_with("Since 2027-01-04T02:24+02:00\n\n")
+    expect output.contains(" to 503.16\n2027-01-04T00:24Z ")
+  })
+}

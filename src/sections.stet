@@ -22,7 +22,8 @@ pub RefusedBaseline is Shown {
   }
 }
 
-pub fn judge(dataset: Dataset, schedule: Schedule) -> List<Section> {
+// `since` only has its clock checked. The readings from before it are judged like any others.
+pub fn judge(dataset: Dataset, schedule: Schedule, since: Time?) -> List<Section> {
   // Each product has a section, in order. It's the analysis of just that product's readings, with
   // its period and all of the changes, or else it has those readings as not judged.
   claim if succeeds {
@@ -31,13 +32,13 @@ pub fn judge(dataset: Dataset, schedule: Schedule) -> List<Section> {
   }
 
   // Mixed clocks are refused before any baseline is. Nothing else is refused but a baseline.
-  claim if not is_on_one_clock(dataset.readings, schedule) {
+  claim if not is_on_one_clock(dataset.readings, schedule, since) {
     fails MixedClocks and analyze never called
   } else {
     fails == (analyze failed _)
   }
 
-  check_clocks(dataset.readings, schedule)
+  check_clocks(dataset.readings, schedule, since)
   changes = schedule.changes.map(change => change.time)
   var sections = List<Section>()
   for at, readings in take share_out(dataset.readings, schedule) {
@@ -96,22 +97,24 @@ fn share_out(readings: [Reading], schedule: Schedule) -> List<List<Reading>> {
   shares
 }
 
-spec fn is_on_one_clock(readings: [Reading], schedule: Schedule) -> Bool {
+spec fn is_on_one_clock(readings: [Reading], schedule: Schedule, since: Time?) -> Bool {
   any has_offset: Bool {
     (every product in schedule.products {
       if product.period is some(period) { period.first.has_offset == has_offset }
     })
       and (every change in schedule.changes { change.time.has_offset == has_offset })
+      and (if since is some(start) { start.has_offset == has_offset })
       and every reading in readings { reading.time.has_offset == has_offset }
   }
 }
 
 // This comes first, since times that can't be compared could put a sample under the wrong name.
-fn check_clocks(readings: [Reading], schedule: Schedule) {
-  claim succeeds == is_on_one_clock(readings, schedule)
+fn check_clocks(readings: [Reading], schedule: Schedule, since: Time?) {
+  claim succeeds == is_on_one_clock(readings, schedule, since)
 
   periods = schedule.products.filter_map(product => product.period)
   for period in periods { check_clock(period.first, periods[0]) }
   for change in schedule.changes { check_clock(change.time, periods[0]) }
   for reading in readings { check_clock(reading.time, periods[0]) }
+  if since is some(start) { check_clock(start, periods[0]) }
 }
