@@ -52,13 +52,14 @@ fn report_error(exit_code: u8, message: Str) -> u8 {
 fn report_bad_options(problem: BadOptions) -> u8 { report_error(2, "{problem} (see --help)") }
 
 fn takes_name(argument: Str) -> Bool { argument is "--baseline" | "--change" }
+fn takes_value(argument: Str) -> Bool { takes_name(argument) or argument == "--since" }
 
 // `cli.read` takes a name that begins with a dash for a forgotten value, and doesn't say which.
 fn name_with_dash() -> Text? {
   args = Env.args()
   for at in 1..args.size {
     (name, some(_)) = args[at].cut('=') else continue
-    if takes_name(args[at - 1]) and name.starts_with("-") and not takes_name(name) { return name }
+    if takes_name(args[at - 1]) and name.starts_with("-") and not takes_value(name) { return name }
   }
 
   none

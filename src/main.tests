@@ -652,8 +652,9 @@ test "a malformed name is given in the message, even if it begins with a dash" w
 }
 
 test "a forgotten value isn't taken for a name" with scenarios {
+  next = each("--change", "--since")
   with_tool(() => {
-    expect run_on_packs("--change --change=2027-01-04").stderr
+    expect run_on_packs("--change {next}=2027-01-04").stderr
       .starts_with("spc: --change needs a value after it")
   })
 }
