@@ -1,4 +1,5 @@
 // These tests run the real main, and the real Python, on a simulated machine.
+import random
 import server/scenarios { CommandResult, run_command }
 import ./charts { Chart }
 import ./drawing { legend }
@@ -703,12 +704,17 @@ fn split_by_hand(mixed: MixedTrial) -> CommandResult {
     }
   }
 
-  count = if warnings.is_empty() { "No warnings" } else { warnings.size.with_noun("warning") }
-  note = if unjudged == 0 { "" } else { " ({unjudged} samples not judged)" }
-  text.add("{legend}\n\n{count}{note}\n")
   warnings.sort_by(warning => warning.cut('\n').0.cut_text("began at ").1 else "")
+  CommandResult { exit_code: 0, stdout: text + ending(warnings, unjudged) }
+}
+
+// What follows a report's sections.
+fn ending(warnings: [Text], unjudged: Int) -> Text {
+  count = if warnings.is_empty() { "No warnings" } else { warnings.size.with_noun("warning") }
+  note = if unjudged == 0 { "" } else { " ({unjudged.with_noun("sample")} not judged)" }
+  var text = "{legend}\n\n{count}{note}\n"
   for at, warning in warnings { text.add("\n{at + 1}. {warning}\n") }
-  CommandResult { exit_code: 0, stdout: text }
+  text
 }
 
 test "each name gets what a file of just its readings gets" (chart: Chart, seed: u64)
@@ -859,5 +865,89 @@ test "--since has a UTC offset just if the other times do" with scenarios {
     output = run_command("{options} --since 2027-01-04T02:24+02:00", input: zoned).stdout
     expect output.starts_with("Since 2027-01-04T02:24+02:00\n\n")
     expect output.contains(" to 503.16\n2027-01-04T00:24Z ")
+  })
+}
+
+test "the rows that remain keep the full report's column widths" with scenarios {
+  input = weights(["10", "11"]) + "2027-01-04T00:19:30.5,12345\n"
+  with_tool(() => {
+    expect run_command("- {baseline} {since(21)}", input: input).stdout
+      .contains("\n2027-01-04T00:21          11.00         :           | o         :\n")
+  })
+}
+
+fn is_row(line: Str) -> Bool { line.starts_with("2027-") }
+
+// The time that a section's line stays or goes with, or none if it always stays.
+fn time_of_line(lines: [Str], at: Int) -> Text? {
+  line = lines[at]
+  if line.strip_prefix("Process change: ") is some(time) { return time }
+  row = if line.ends_with("- process change") or line.ends_with("- baseline begins") {
+    lines[at..].first_where(below => is_row(below)) else panic("this divider has a row below it")
+  } else if line.ends_with("- baseline ends") {
+    lines[at - 1]
+  } else {
+    line
+  }
+
+  if not is_row(row) { return none }
+  row.cut(' ').0
+}
+
+// Strikes what's earlier out of the full report. A trial's times are in order as text.
+fn cut_by_hand(mixed: MixedTrial, full: CommandResult, start: Int) -> CommandResult {
+  if full.exit_code != 0 { return full }
+  (charts, some(list)) = full.stdout.cut_text(legend) else panic("a report has a key")
+  handover = "{minute(start)}"
+  var text = "Since {handover}\n\n", unjudged = 0
+  for product, section in charts.split_text("== p")[1..] {
+    text.add("== p{product} ==\n")
+    rows = mixed.rows.filter(row => {
+      row.minute >= start and product_in_force(mixed, row.minute) == product
+    })
+
+    if mixed.baselines[product] is none {
+      samples = Set.of(rows.map(row => row.minute)).size
+      text.add("Not judged: {rows.size.with_noun("reading")} in {samples.with_noun("sample")}\n\n")
+      unjudged += samples
+    } else if rows.is_empty() {
+      text.add("No samples to show\n\n")
+    } else {
+      lines = section.lines()[1..]
+      for at, line in lines {
+        if time_of_line(lines, at) is some(time) and time < handover { continue }
+        text.add("{line}\n")
+      }
+    }
+  }
+
+  var warnings = List<Text>()
+  for entry in list.trim().split_text("\n\n")[1..] {
+    if entry.words().any(word => word.starts_with("2027-") and word >= handover) {
+      warnings.push(entry[entry.find_or_end(' ') + 1..])
+    }
+  }
+
+  CommandResult { exit_code: 0, stdout: text + ending(warnings, unjudged) }
+}
+
+test "--since gives the full report without what's earlier, or the same refusal" (
+  chart: Chart,
+  seed: u64,
+) with scenarios {
+  mixed = MixedTrial(chart, seed)
+
+  // One time is on or just after a sample, and one is on or just after a divider's time.
+  var rng = random.new(seed)
+  var edges = mixed.changes.map(change => change.0)
+  for (first, last) in mixed.baselines.filter_map(period => period) { edges.append([first, last]) }
+  moments = [mixed.rows[rng.below(mixed.rows.size)].minute, edges[rng.below(edges.size)]]
+  starts = moments.map(moment => moment + rng.below(2))
+  with_tool(() => {
+    full = run_command("- {mixed.options()}", input: mixed.file())
+    for start in starts {
+      expect run_command("- {mixed.options()} {since(start)}", input: mixed.file())
+        == cut_by_hand(mixed, full, start)
+    }
   })
 }
