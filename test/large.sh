@@ -16,6 +16,13 @@ grep -q '^  159,200 points in a row are above the center$' out
 grep -q '^2. Value: sustained shift up, began at 2027-01-04T00:00:00$' out
 [ "$(grep -c '^  line ' out)" = 400000 ]
 
+# The last 20 seconds get just their own rows, but the shift that they're in is listed whole.
+"$PROGRAM" readings.csv --baseline 2027-01-01..2027-01-01 --change 2027-01-04 \
+  --since 2027-01-06T18:53 > out
+[ "$(grep -c '^2027-' out)" = 40 ]
+grep -q '^1. Value: sustained shift up, began at 2027-01-04T00:00:00$' out
+[ "$(grep -c '^  line ' out)" = 240800 ]
+
 # A reader that stops early, as head does, ends the command quietly.
 { "$PROGRAM" readings.csv --baseline 2027-01-01..2027-01-01 2> err || echo $? > code; } | head -n 1 > out
 [ "$(cat code)" = 141 ]

@@ -29,3 +29,10 @@ options=$(awk "$when"' BEGIN {
 grep -q '^Not judged: 5,000 readings in 5,000 samples$' out
 grep -q '^6 warnings (5,000 samples not judged)$' out
 [ "$(grep -c '^[1-6]\. p2: Value: low outlier' out)" = 6 ]
+
+# From 03:20 on there's one batch each of the last 16 products.
+"$PROGRAM" readings.csv $options --since 2027-01-02T03:20 > out
+[ "$(grep -c '^No samples to show$' out)" = 4 ]
+[ "$(grep -c '^Process change: ' out)" = 15 ]
+[ "$(grep -c '^2027-' out)" = 3000 ]
+grep -q '^No warnings (100 samples not judged)$' out
