@@ -29,6 +29,7 @@ Time runs down the page. These are parts of [the whole output](examples/fill-wei
   needs 10 moving ranges there, and has none across a process change.
 - `--change TIME` declares a process change, and may be repeated.
 - Both may have a name in front, to chart [several products](#several-products).
+- `--since TIME` shows just what has happened [since a handover](#since-a-handover).
 - The exit code is 0 for a chart, with or without warnings, 1 for data that's refused, 2 for a wrong
   option or a file that can't be read, and 3 if the chart couldn't be written. If a pipe's reader
   stops early, as `head` does, it's 141.
@@ -102,6 +103,45 @@ parts of [the whole output](examples/changeover.txt):
   other, a change whose name has no baseline, two names put in force at one moment, or baselines that
   are all `none`.
 
+## Since a handover
+`--since TIME` leaves what's earlier out of the report. A sample at that very time is shown, and a date
+alone is its midnight. The whole file is still judged, so the kind of chart and its limits are the same,
+and a file that's refused stays refused.
+
+    tmp/main examples/fill-weights.csv \
+      --baseline 2027-01-04T06:00..2027-01-04T10:45 --change 2027-01-04T14:10 \
+      --since 2027-01-04T14:00
+
+These are parts of [the whole output](examples/handover.txt):
+
+    Since 2027-01-04T14:00
+
+    Individuals chart (I-MR), for single measurements
+    Baseline: 20 readings in 20 samples, from 2027-01-04 06:00 to 2027-01-04 10:45
+    Process change: 2027-01-04T14:10
+
+    Value: center 500.01, limits 498.46 to 501.56
+    2027-01-04 14:00  500.90         :           |      S    :
+                             ----------------------------------------- process change
+    2027-01-04 14:15  499.20         :     C     |           :         steady climb begins
+    ...
+    2 warnings
+
+    1. Value: sustained shift up, began at 2027-01-04 12:00
+      9 points in a row are above the center
+      line 26  2027-01-04 12:00  500.6
+
+- A warning is left out if it ended before that time. The rest are counted, and numbered from 1.
+- A warning always lists all the readings that triggered it. So a run that began earlier and reached
+  that time, like the shift above, is listed whole, and a moving range's outlier has both its samples.
+- Headings give only the process changes from that time on. The rows that remain are just as in the
+  full report.
+- Samples that aren't judged are counted from that time on.
+- A product that has a period but no samples from then on gets the line `No samples to show`, and so
+  does a run without names. The exit code is still 0.
+- A malformed or repeated `--since` exits with 2. Its time must have a UTC offset if the other times do,
+  and none if they don't, or the exit code is 1.
+
 ## What's proved
 The proofs about the data start at the parsed readings and options, and end at the analyses that the
 report is written from. They don't rule out a panic. A run without names counts as one product.
@@ -115,6 +155,11 @@ report is written from. They don't rule out a panic. A run without names counts 
 - Once the options are accepted, the command exits with 0 only if it has printed the report of those
   sections. It exits with 1 exactly when the parsing, the check of UTC offsets or an analysis refuses
   the data, and then it writes no report. Which name the message gives is only tested.
+- All of that holds with `--since` too, so each analysis is given the same readings, period and changes
+  as without it, and any refusal still refuses the file. Its time is in the check of UTC offsets.
+- The samples picked for `--since` are exactly those from its time on, and the warnings picked are
+  exactly those whose runs take in such a sample. No warning that lists a reading from then on is passed
+  over. Without `--since`, everything is picked. That the report prints what's picked is only tested.
 
 Of each product's analysis:
 - The center and the deviation behind the limits are worked out once, from exactly the baseline
@@ -156,4 +201,6 @@ Nothing is proved about Python, including that it gives the same answer for the 
 - **The report of several products:** its sections, the order of its warnings and the count of samples
   not judged. On generated lines of up to three products, it's compared with one that's put together
   from a separate run on each product's readings.
+- **The report with `--since`:** on those generated lines, it's compared with the full report, from which
+  the earlier rows, dividers, changes and warnings are struck out.
 - **Reading** the file, the times and the options.

@@ -6,6 +6,10 @@ example="$(dirname "$0")/../examples/fill-weights"
 "$PROGRAM" "$example.csv" --baseline 2027-01-04T06:00..2027-01-04T10:45 --change 2027-01-04T14:10 > out
 diff "$example.txt" out
 
+"$PROGRAM" "$example.csv" --baseline 2027-01-04T06:00..2027-01-04T10:45 --change 2027-01-04T14:10 \
+  --since 2027-01-04T14:00 > out
+diff "$(dirname "$example")/handover.txt" out
+
 changeover="$(dirname "$0")/../examples/changeover"
 "$PROGRAM" "$changeover.csv" \
   --baseline 500g=2027-01-05T06:00..2027-01-05T09:10 \
