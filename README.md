@@ -143,46 +143,58 @@ These are parts of [the whole output](examples/handover.txt):
   and none if they don't, or the exit code is 1.
 
 ## What's proved
-The proofs about the data start at the parsed readings and options, and end at the analyses that the
-report is written from. They don't rule out a panic. A run without names counts as one product.
-- Baselines and changes that could be read are refused, with exit code 2, exactly when there's no
-  baseline or they have one of the faults listed just above. Which names are well formed is only tested.
-- All that was read is parsed. Every reading goes, as it was parsed, to the one product that's in force
-  at its time. Each product has one section, in the command line's order.
-- A product with a period gets the analysis of just its own readings, with that period and all of the
-  changes as they were given. So no other product's reading goes into its chart, limits or warnings.
-  A `none` keeps all of its samples, as not judged.
-- Once the options are accepted, the command exits with 0 only if it has printed the report of those
-  sections. It exits with 1 exactly when the parsing, the check of UTC offsets or an analysis refuses
-  the data, and then it writes no report. Which name the message gives is only tested.
-- All of that holds with `--since` too, so each analysis is given the same readings, period and changes
-  as without it, and any refusal still refuses the file. Its time is in the check of UTC offsets.
-- The samples picked for `--since` are exactly those from its time on, and the warnings picked are
-  exactly those whose runs take in such a sample. No warning that lists a reading from then on is passed
-  over. Without `--since`, everything is picked. That the report prints what's picked is only tested.
+The proofs cover which readings go where, and which points raise a warning. They don't rule out a crash,
+and they all rely on three jobs that are [only tested](#whats-only-tested):
+- **Reading:** that each row of the file becomes the right reading, and that each option is understood.
+- **The numbers:** the choice of chart, each sample's size and plotted value, and the limits' formulas.
+- **The report:** that its text shows what was found.
 
-Of each product's analysis:
-- The center and the deviation behind the limits are worked out once, from exactly the baseline
-  period's readings and the declared changes. Adding later readings anywhere in the file leaves those
-  readings the same. Every point's limits come from that one standard and its sample's size alone.
-- Grouping into samples loses no reading. The chart has all its panels, and each has a point for every
+Of products, where a run without names counts as one:
+- Every reading goes, unchanged, to the one product that's in force at its time. Each product has one
+  section, in the command line's order.
+- A product is judged on just its own readings, with its baseline period and all of the process changes.
+  So no other product's reading goes into its chart, limits or warnings. A `none` keeps all of its
+  samples, as not judged.
+
+Of each product's chart:
+- The center and the deviation behind the limits are worked out once, by a step that's given the baseline
+  period's readings and no others. Later readings, anywhere in the file, don't change what it's given.
+- Every point's limits come from that step's result and the size of the point's sample.
+- Grouping readings into samples loses none. The chart has all its panels, and each has a point for every
   sample, except that there's no deviation of a single reading, and no moving range at the start or
   across a change.
-- A warning holds all the readings of its run's samples, and no others. One about a moving range also
-  holds those of the sample before, and an outlier on an individuals chart's Value panel holds just
-  those that are beyond its limit.
-- On an individuals chart, every reading beyond a limit is in such a warning, and no other reading is.
+
+Of warnings:
+- Each warning is a whole run of the pattern that it names, as the table of warnings has it. Wherever
+  points make a pattern with no process change among them, a warning takes them all in. No point of a
+  panel is reported twice for one pattern. The moving range and S panels raise outliers only.
+- A warning holds all the readings of its run's samples, and no others, with two exceptions. One about a
+  moving range also holds those of the sample before. An outlier on an individuals chart's Value panel
+  holds just those that are beyond its limit.
+- On an individuals chart, every reading beyond a limit is in such an outlier, and no other reading is.
 - No warning holds readings from both sides of a declared process change.
-- Times with and without an offset are refused if they're mixed, even across products. That the two
-  ends of one period agree is only tested. Otherwise a baseline is refused for its size exactly when it
-  has fewer than 20 samples, and any other is charted if limits can be set from it.
-- An individuals chart is refused for its moving ranges exactly when changes leave its baseline fewer
-  than 10. When else limits can't be set, which NOTES.md says, is only tested.
-- Among the plotted points, each warning is a whole run of the pattern that it names, as the table
-  above has it. Wherever points make a pattern, a warning takes them all in, and no point is reported
-  twice under one name. The moving range and S panels raise outliers only.
 - A whole run of 9 or more counts below the center is a shift exactly when at least 15 were expected in
-  it, with no rounding. That the numbers which go into this are the file's own decimals is only tested.
+  it, with no rounding.
+
+Of `--since`:
+- Each product is judged on the same readings, period and changes as without it, and any refusal still
+  refuses the file.
+- Its rule picks exactly the samples from its time on, and the warnings whose runs reach one of them.
+  That takes in every warning that holds a reading from then on. Without `--since`, it picks everything.
+  That the report follows this rule is only tested.
+
+Of refusals and exit codes:
+- The check of baselines and changes refuses them exactly when there's no baseline, or they have a fault
+  that's listed under [Several products](#several-products). The exit code is then 2. Which names are
+  well formed is only tested.
+- Times with and without a UTC offset are refused if they're mixed, across all products and `--since`.
+  For the end of a baseline period, that's only tested.
+- Otherwise, a baseline with fewer than 20 samples is refused. An individuals chart is refused for its
+  moving ranges exactly when changes leave its baseline fewer than 10. That the only other baselines
+  refused are those with no variation is only tested.
+- Once the options are accepted, the command exits with 0 only if it has printed the report. It exits
+  with 1 exactly when the file's contents, the UTC offsets or a baseline are refused, and then it prints
+  no report. That a good file with good options does get its report is only tested.
 
 ## What's checked on every call
 Python gives one answer for each group, and leaves out a deviation for just the single readings.
