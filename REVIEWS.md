@@ -59,3 +59,47 @@ Six slips were planted together in a copy, and `stet prove` still passed. The te
 
 README.md's list of proofs could be read as ruling out the first four. It left the last two to "What's
 only tested", or said so in passing.
+
+## 2027-01-06, a second review, at c39ee0e
+No bug was found. This one looked where the first didn't, and didn't go over what's called proved.
+
+### What was tried
+- 20,311 files with a count that's exactly on a limit, found by whole-number arithmetic. That count was
+  never an outlier, and the next count past it, where there is one, always was.
+- The drawing, on 3,000 generated files with samples of mixed sizes, half of them with numbers at the
+  ends of the allowed ranges. Each X was on its limit's far side, no point without an outlier was drawn
+  past a limit, every outlier's sentence held, and later readings changed no heading. None crashed, and
+  48 were refused for having no variation.
+- A byte-order mark, CRLF and bare CR, line numbers after a cell that spans lines, 2,000 unused columns,
+  one file after another, -0, and shift spans and batch numbers that resemble times.
+- The program moved, linked, run 24 times at once, with no environment, with closed input or output, and
+  beside a false statistics.py. Its file replaced during a run. With main.foreign missing it exits with
+  2, and with its Python process killed, with 101. Neither prints a report.
+- Size: a million rows of counts, or of groups, took 7 to 36 s. A year of readings each minute, with a
+  change each hour, took 9 s. 300,000 outliers took 2 s.
+
+### For the owner to decide
+Each of these was seen, and breaks no written rule. The numbers go on from the first review's. Unless
+another is given, the baseline is 20 single readings that alternate 10 and 11.
+
+9. **Should a chart that can't raise an outlier say so?** A pass/fail log has one unit at each time, and
+   2 of the baseline's 20 failed, so the limits are 0 to 1. Then 80 of the next 90 fail, eight at a time
+   with a pass between. The report says "No warnings", and has no caution.
+10. **Should a column whose name is near `inspected` be pointed out?** The baseline has 5 defects per
+    100 units, and a later sample has 9 in 10. Under `time,defects,inspected` that's a high outlier, 90
+    against a limit of 26.21. Under `time,defects,units inspected` it's "No warnings".
+11. **Should rows of defects that share a time be one unit?** Defects alternate 1 and 3, with no
+    `inspected`. A later 12 is a high outlier. Logged as three rows of 4 at one time, one for each kind
+    of flaw, it's taken for three units, plotted as 4, and gets "No warnings".
+12. **Should a last row with no line ending be pointed out?** With those defects, a last count of 25 is a
+    high outlier. If the file is cut after its 2, as while it's being written, it's "No warnings".
+13. **Should a baseline that ends after the log be pointed out?** With `--baseline 2027-01-04..2027-01-04`
+    on that day, each new reading joins the baseline. A 13.4 moves the upper limit from 13.16 to 13.48,
+    and so gets "No warnings".
+14. **Should a handover show a row that has only that day's date?** A daily log ends with
+    `2027-01-21,99`. With `--since 2027-01-21T06:00` it says "No samples to show" and "No warnings",
+    since the row counts as midnight's.
+15. **Should a flawless period be usable as a baseline?** With no defects in its 20 samples, the file is
+    refused, so a later sample with 50 defects isn't reported.
+16. **Will there ever be thousands of names, such as one for each lot?** On 60,000 rows with a change for
+    each name, 1,000 names take 2 s, 2,000 take 12 s and 3,000 take 42 s. The ticket asked for 20.
