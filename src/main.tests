@@ -951,3 +951,30 @@ test "--since gives the full report without what's earlier, or the same refusal"
     }
   })
 }
+
+fn noted_weights(later: [Str]) -> Text {
+  file_of("value,note", alternating("10,"[..], "11,"[..]) + later)
+}
+
+test "ditto marks that would lose a reading refuse the file" with scenarios {
+  in_the_middle =
+    file_of("note,value", alternating(",10"[..], ",11"[..]) + ["\"new\nroll\",10", `" ,99`, `",11`])
+  with_tool(() => {
+    expect run_command("- {baseline}", input: noted_weights(["10,new roll", `11,"`, `99,"`]))
+      == refusal("line 23: a lone quote joins this row to a later line")
+    expect run_command("- {baseline}", input: in_the_middle)
+      == refusal("line 24: a lone quote joins this row to a later line")
+  })
+}
+
+test "other quoted cells are read, even over several lines" with scenarios {
+  input = noted_weights(["10,\"new roll,\nfrom the store\"", `11,", and more"`, `99,""""`])
+  with_tool(() => {
+    expect run_command("- {baseline}", input: input).stdout.contains("""
+      1. Value: high outlier, began at 2027-01-04T00:22
+        99.00 is above the upper limit of 13.16
+        line 25  2027-01-04T00:22  99
+
+      """)
+  })
+}
