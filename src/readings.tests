@@ -39,6 +39,63 @@ test "other columns make no difference, whatever they're called or hold" (extras
   expect outcome(file) == "defects: 2 2027-01-04 7/2"
 }
 
+type Space = Char where it is ' ' | '\t' | '\u{a0}'
+type Spaces = List<Space> where it.size <= 2
+
+fn text_of(spaces: [Space]) -> Text { spaces.map(space => "{space}").join("") }
+
+// What a person might type in a column of notes.
+type Note = empty | word | quoted | two_lines | ditto(Spaces)
+
+fn Note.typed(self) -> Text {
+  match self {
+    :empty => ""
+    :word => "new roll"
+    :quoted => `", and more"`
+    :two_lines => "\"new roll,\nfrom the store\""
+    :ditto(spaces) => "\"{text_of(spaces)}"
+  }
+}
+
+type Place = Int where 0 <= it < 12
+
+test "a ditto mark never loses a row, whatever notes are around it" (
+  notes: [(Place, Note)],
+  dittos: [(Place, Spaces); 2],
+) {
+  // The header and three rows have three notes each: at the start, in the middle and at the end.
+  var cells: List<Text> = List.filled(12, "")
+  for (place, note) in notes { cells[place] = note.typed() }
+  for (place, spaces) in dittos { cells[place] = Note.ditto(spaces).typed() }
+  lines = List.filled_by(4, at => {
+    (time, value) = if at == 0 { ("time", "value") } else { ("2027-01-04", "{at}") }
+    "{cells[3 * at]},{time},{cells[3 * at + 1]},{value},{cells[3 * at + 2]}"
+  })
+
+  dataset = parse(lines.join(each("\n", "\r\n", "\n\n"))) catch _ { return }
+  expect dataset.readings.map(reading => reading.value) == [1.0, 2.0, 3.0]
+}
+
+test "two ditto marks in a column are refused, with the first one's line" (spaces: Spaces) {
+  (column, first, gap) = (each(0..5), each(0..3), each(1, 2))
+  var rows: List<List<Text>> = [["a", "time", "b", "value", "c"]]
+  rows.grow_by(4, ["", "2027-01-04", "", "1", ""])
+  rows[first][column] = Note.ditto(spaces).typed()
+  rows[first + gap][column] = `"`
+  expect outcome(rows.map(row => row.join(",")).join(each("\n", "\r\n")))
+    == "line {first + 1}: a lone quote joins this row to a later line"
+}
+
+test "a bare CR between two ditto marks is a line break too" {
+  expect outcome("time,value,note\n2027-01-04,1,\"\r2027-01-05,2,\"\n")
+    == "line 2: a lone quote joins this row to a later line"
+}
+
+test "a quoted cell is read if it's on one line, or begins with anything else" {
+  note = each(`","`, `" , a"`, `" "`, `""`, "\"a\n\"", "\" a,\r\n,b\"", "\"\"\"\n\"", "\";\n\"")
+  expect outcome("time,value,note\n2027-01-04,1,{note}\n") == "measurements: 2 2027-01-04 1/1"
+}
+
 test "a row needs a cell for each column, so a decimal comma can't cut a number short" {
   expect outcome("time,value,note\n2027-01-04,1,a\n2027-01-05,{each("5", "5,5,a", "5,5,")}\n")
     == "a row has a different number of cells than the header, on line 3"
