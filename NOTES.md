@@ -26,6 +26,7 @@
     and changes.
 12. `--since` never changes the kind of chart or its limits, and never gets a refused file accepted.
 13. A run without `--since` prints the full report, with nothing added.
+14. A pair of lone ditto marks never joins two rows without a refusal.
 
 ## Other rules
 - A baseline needs 20 samples. Readings that share a time are one sample, so 4 groups of 5 aren't enough.
@@ -94,5 +95,8 @@
   can't be told from the first one.
 - Rows may be in any order. Column names may be in any case, and other columns are ignored, even if
   they share a name. One bad or empty cell refuses the whole file, with its line.
+- In the rule about lone quotes, tabs and no-break or other Unicode spaces count as spaces, and a bare CR
+  as a line break, or rule 14 wouldn't hold. It's checked before the row's other faults, unless the row
+  isn't CSV at all, as when a quote is never closed or has a space after its close.
 - So that the arithmetic stays finite and exact, a measurement is within ±1e100, a count is at most
   1e15, and an amount inspected for defects is from 1e-100 to 1e100.

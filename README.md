@@ -25,6 +25,10 @@ Time runs down the page. These are parts of [the whole output](examples/fill-wei
       line 24  2027-01-04 11:30  497.9
 
 - The file is CSV, or `-` for standard input. Rows that share a time are one *sample*.
+- A quoted cell that spans lines is refused if its text begins, after any spaces, with a comma or a line
+  break. That's what two ditto marks (`"`) look like to CSV, which would join their rows and lose a
+  reading. It goes for every column and the header, and the message gives the row's first line. Other
+  quoted cells may span lines, so other stray quotes can still join rows, as `"ok` does with a later `6"`.
 - `--baseline FROM..TO` includes both ends, and needs at least 20 samples. An individuals chart also
   needs 10 moving ranges there, and has none across a process change.
 - `--change TIME` declares a process change, and may be repeated.

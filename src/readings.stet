@@ -1,6 +1,7 @@
 // Reads the CSV file of measurements or counts.
 import csv
 import json
+import unicode
 import ./times { Time }
 
 // A file's kind is the name of the column that has its numbers.
@@ -43,6 +44,7 @@ fn Number.allows(self, number: F64) -> Bool {
 
 pub type BadData =
   | not_utf8
+  | lone_quote(line: Int)
   | missing_column(Text)
   | unclear_kind
   | bad_cell(line: Int, column: Text, found: Text, expected: Text)
@@ -52,6 +54,7 @@ pub BadData is Shown {
   fn text(self) -> Text {
     match self {
       :not_utf8 => "the file isn't UTF-8 text"
+      :lone_quote(line) => "line {line}: a lone quote joins this row to a later line"
       :missing_column(name) => "the header has no column named {name}"
       :unclear_kind => "the header needs exactly one of the columns value, defective and defects"
       :bad_cell(line, column, found, expected) =>
@@ -98,15 +101,31 @@ fn parse_row(row: Row, kind: Kind) -> Reading {
   Reading { line: row.line, time, value, units }
 }
 
+const line_breaks = ascii_set("\r\n")
+
+// To CSV, a ditto mark opens a quoted cell, which takes in every row up to the next quote. Its text
+// then begins with the comma or the line break that was meant to end the cell.
+fn joins_lines_by_lone_quote(text: Str) -> Bool {
+  line_end = text.bytes.find_in(line_breaks) else return false
+  first_line = unicode.trim(text[..line_end])
+  first_line.is_empty() or first_line.starts_with(",")
+}
+
+fn next_row(edit rows: csv.Reader) -> Bool {
+  if not rows.next() { return false }
+  if rows.row.any(text => joins_lines_by_lone_quote(text)) { fail BadData.lone_quote(rows.line) }
+  true
+}
+
 pub fn parse(bytes: [u8]) -> Dataset {
   var rows = csv.reader(bytes.utf8() else fail BadData.not_utf8, ',')
-  if not rows.next() { fail BadData.missing_column("time") }
+  if not next_row(edit rows) { fail BadData.missing_column("time") }
   header = Header { line: rows.line, names: rows.row.map(name => name.trim().lower_ascii()) }
   if not header.names.has("time") { fail BadData.missing_column("time") }
   [kind] = Kind.all.filter(known => header.names.has(known.column)) else fail BadData.unclear_kind
 
   var readings = List<Reading>()
-  while rows.next() {
+  while next_row(edit rows) {
     readings.push(parse_row(Row { header, line: rows.line, cells: rows.row }, kind))
   }
 

@@ -27,7 +27,14 @@ test "columns that aren't used may share a name" {
 // A column that's put in at some place, with one of a few names so that they often repeat.
 data Extra { place: u8, name: u8, cell: Text }
 
-test "other columns make no difference, whatever they're called or hold" (extras: List<Extra>) {
+// The cell spans lines, and its text begins, after any spaces, with a comma or a line break.
+fn is_refused(cell: Str) -> Bool {
+  chars = cell.char_list()
+  chars.any(char => char is '\r' | '\n')
+    and chars.filter(char => char is '\r' | '\n' or not char.is_space()) is [',' | '\r' | '\n', ..]
+}
+
+test "other columns make no difference, unless a lone quote joins lines" (extras: List<Extra>) {
   var columns: List<(Text, Text)> = [("time", "2027-01-04"), ("defects", "7"), ("inspected", "2")]
   for extra in extras {
     name = ["note", "Note", "", " ", "times"][extra.name % 5]
@@ -36,7 +43,12 @@ test "other columns make no difference, whatever they're called or hold" (extras
   }
 
   file = "{columns.map(column => column.0).join(",")}\n{columns.map(column => column.1).join(",")}"
-  expect outcome(file) == "defects: 2 2027-01-04 7/2"
+  expect outcome(file)
+    == if extras.any(extra => is_refused(extra.cell)) {
+      "line 2: a lone quote joins this row to a later line"
+    } else {
+      "defects: 2 2027-01-04 7/2"
+    }
 }
 
 type Space = Char where it is ' ' | '\t' | '\u{a0}'
@@ -59,20 +71,20 @@ fn Note.typed(self) -> Text {
 
 type Place = Int where 0 <= it < 12
 
-test "a ditto mark never loses a row, whatever notes are around it" (
-  notes: [(Place, Note)],
-  dittos: [(Place, Spaces); 2],
-) {
+test "a ditto mark never loses a row, whatever notes are around it" (notes: [(Place, Note)]) {
   // The header and three rows have three notes each: at the start, in the middle and at the end.
   var cells: List<Text> = List.filled(12, "")
   for (place, note) in notes { cells[place] = note.typed() }
-  for (place, spaces) in dittos { cells[place] = Note.ditto(spaces).typed() }
   lines = List.filled_by(4, at => {
     (time, value) = if at == 0 { ("time", "value") } else { ("2027-01-04", "{at}") }
     "{cells[3 * at]},{time},{cells[3 * at + 1]},{value},{cells[3 * at + 2]}"
   })
 
-  dataset = parse(lines.join(each("\n", "\r\n", "\n\n"))) catch _ { return }
+  dataset = parse(lines.join(each("\n", "\r\n", "\n\n"))) catch _ {
+    expect cells.any(cell => unicode.trim(cell) == `"`)
+    return
+  }
+
   expect dataset.readings.map(reading => reading.value) == [1.0, 2.0, 3.0]
 }
 
