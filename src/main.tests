@@ -978,3 +978,43 @@ test "other quoted cells are read, even over several lines" with scenarios {
       """)
   })
 }
+
+// The lines of each heading that come after its Baseline: line.
+fn remarks(options: Str, input: Str) -> List<List<Text>> {
+  result = run_command("- {options}", input: input)
+  expect result.exit_code == 0
+  var headings = List<List<Text>>()
+  for paragraph in result.stdout.split_text("\n\n") {
+    (_, some(rest)) = paragraph.cut_text("\nBaseline: ") else continue
+    headings.push(rest.lines()[1..].map(line => "{line}"))
+  }
+
+  headings
+}
+
+const baseline_caution =
+  "Caution: the baseline has warnings of its own, so its limits may not be trustworthy"
+
+fn size_caution(samples: Str) -> Text {
+  "Caution: a high outlier is impossible in {samples}, with so few units inspected"
+}
+
+test "a pass/fail log that can't raise a high outlier says so" with scenarios {
+  good = List.filled(9, "0,1"[..]) + ["1,1"]
+  bad = List.filled(8, "1,1"[..]) + ["0,1"]
+  (runs, samples) = each((10, "111 samples"), (110, "1,011 samples"))
+  input = file_of("defective,inspected", good.repeat(2) + ["0,1"] + bad.repeat(runs))
+  with_tool(() => { expect remarks(baseline, input) == [[size_caution(samples)]] })
+}
+
+test "--since keeps the count of samples that are too small, wherever the heading goes"
+    with scenarios {
+  start: List<Str> = ["12,20", "1,20", "3,20", "4,20"]
+  samples = start + alternating("6,20"[..], "4,20"[..])[4..] + ["3,3", "5,20", "4,4"]
+  input = file_of("defective,inspected", samples)
+  with_tool(() => {
+    expect remarks("{baseline} --change {minute(22)} {since(21)}", input)
+      == [[baseline_caution, size_caution("1 sample"), "Process change: {minute(22)}"]]
+    expect not run_command("- {baseline} {since(23)}", input: input).stdout.contains("Caution")
+  })
+}
