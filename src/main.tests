@@ -1018,3 +1018,65 @@ test "--since keeps the count of samples that are too small, wherever the headin
     expect not run_command("- {baseline} {since(23)}", input: input).stdout.contains("Caution")
   })
 }
+
+// A product's samples as defective and inspected, so small that some can't be a high outlier. The
+// first 20 suit this chart, and have both good and defective units.
+fn small_samples(edit rng: random.Rng, chart: Chart) -> List<(Int, Int)> {
+  (usual, percent) = (1 + rng.below(12), rng.below(101))
+  var samples = List<(Int, Int)>()
+  for at in 0..20 + rng.below(10) {
+    units = if chart is :np and at < 20 { usual } else { 1 + rng.below(2 * usual) }
+    samples.push((List.filled_by(units, _ => rng.below(100)).count(n => n < percent), units))
+  }
+
+  (samples[0].0, samples[1].0) = (0, 1)
+  samples
+}
+
+fn file_of_defectives(samples: [(Int, Int)]) -> Text {
+  rows = samples.map(((defective, units)) => "{defective},{units}")
+  file_of("defective,inspected", rows.map(row => row[..]))
+}
+
+// Charts each sample again after the last, with every unit defective, and counts those that pass.
+fn missed_at_worst(samples: [(Int, Int)]) -> Int {
+  raised = warnings_about(file_of_defectives(samples + samples.map(((_, units)) => (units, units))))
+  List.filled_by(samples.size, at => minute(samples.size + at)).count(time => {
+    not raised.any(warning => warning.contains("high outlier, began at {time}"))
+  })
+}
+
+test "each heading counts the samples that would pass with every unit defective" (seed: u64)
+    with scenarios {
+  var rng = random.new(seed)
+  (first, second) = (small_samples(edit rng, :np), small_samples(edit rng, :p))
+  options = [
+    baseline_for("a", 0, 19),
+    baseline_for("b", first.size, first.size + 19),
+    change_to("b", first.size),
+  ]
+  with_tool(() => {
+    headings = remarks(options.join(" "), file_of_defectives(first + second))
+    for at, samples in [first, second] {
+      missed = missed_at_worst(samples)
+      expect headings[at].filter(line => line.contains("impossible"))
+        == List.filled(min(missed, 1), size_caution(missed.with_noun("sample")))
+    }
+  })
+}
+
+type Units = Int where 2 <= it <= 100_000
+
+test "a sample that would be just on its limit is too small, and a larger one isn't" (units: Units)
+    with scenarios {
+  // With `units` defective for every 9 good, that many out of that many are exactly three sigmas
+  // up.
+  usual = "{units},{units + 9}"
+  other = each(usual, "{2 * units},{2 * units + 18}")
+  later = ["0,{units}", "1,1;0,{units - 1}", "0,{units + 1}", "1,1;0,{units}"]
+  samples = alternating(usual[..], other[..]) + later.map(sample => sample[..])
+  with_tool(() => {
+    expect remarks(baseline, file_of("defective,inspected", samples))
+      == [[size_caution("2 samples")]]
+  })
+}
