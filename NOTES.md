@@ -27,6 +27,8 @@
 12. `--since` never changes the kind of chart or its limits, and never gets a refused file accepted.
 13. A run without `--since` prints the full report, with nothing added.
 14. A pair of lone ditto marks never joins two rows without a refusal.
+15. A heading says that a high outlier is impossible exactly when one of its product's samples couldn't
+    be one with every unit defective.
 
 ## Other rules
 - A baseline needs 20 samples. Readings that share a time are one sample, so 4 groups of 5 aren't enough.
@@ -45,7 +47,7 @@
   them, and "baseline ends" with the one above. So a change from before that time may have a divider,
   though the heading leaves it out.
 - With `--since`, a `none` with no samples from that time on counts 0 of them. Only a product with a
-  period gets `No samples to show`, and then its process changes and its caution aren't given.
+  period gets `No samples to show`, and then no line of its heading is given.
 - Faults are reported in this order: the options, the file's cells, mixed UTC offsets, and then each
   name's baseline. Only the last has a name in front.
 - Warnings that begin at one sample are in the order of their panels. Within a panel, a high outlier
@@ -60,6 +62,8 @@
   baseline's ends. If the baseline's own points make a pattern, even as part of a longer run, the
   heading has a caution. Their readings still count toward the limits. Only the part of a run that's
   inside the baseline counts toward that caution's 9 points and 15 expected.
+- Whether a sample could be a high outlier goes by its limit as charted, even if it's in the baseline,
+  where more defective units would have moved that limit.
 - What's expected in a run is worked out exactly, from each row's amount as it was written, to 15
   digits or more. A run that reaches 15 expected is reported from its first point. One that doesn't gets
   no warning and no S.

@@ -57,6 +57,11 @@ defective units. That's the baseline's total count, divided by its total amount 
 run's. The price is that at 0.3 defects a sample, an improvement takes 50 samples to show. A shift up
 needs just its 9 points, since it's the costly one to miss.
 
+On an np or p chart, a sample can be so small that it wouldn't be a high outlier even if all its units
+were defective. The heading counts such samples, including the baseline's:
+
+    Caution: a high outlier is impossible in 111 samples, with so few units inspected
+
 ## Several products
 Name the baselines, and one run charts each product by its own limits. Here the line changes over from
 500 g packs to 750 g at 09:35, and returns at 13:35:
@@ -138,8 +143,8 @@ These are parts of [the whole output](examples/handover.txt):
 - A warning is left out if it ended before that time. The rest are counted, and numbered from 1.
 - A warning always lists all the readings that triggered it. So a run that began earlier and reached
   that time, like the shift above, is listed whole, and a moving range's outlier has both its samples.
-- Headings give only the process changes from that time on. The rows that remain are just as in the
-  full report.
+- Headings give only the process changes from that time on. Their other lines, and the rows that
+  remain, are just as in the full report.
 - Samples that aren't judged are counted from that time on.
 - A product that has a period but no samples from then on gets the line `No samples to show`, and so
   does a run without names. The exit code is still 0.

@@ -126,6 +126,13 @@ pub fn Analysis.has_warning_within_baseline(self) -> Bool {
   })
 }
 
+// How many samples wouldn't be a high outlier even if all their units were defective. Such a sample
+// is plotted as `per` out of `per`.
+pub fn Analysis.too_small_count(self) -> Int {
+  if @standard.chart is not :np | :p { return 0 }
+  @samples.count(sample => @standard.per <= @standard.limits(:level, sample.units()).upper)
+}
+
 pub data MixedClocks { one: Time, other: Time }
 
 pub MixedClocks is Shown {

@@ -92,6 +92,12 @@ fn heading(analysis: Analysis, changes: [Time]) -> Text {
     )
   }
 
+  too_small = analysis.too_small_count()
+  if too_small > 0 {
+    text.add("Caution: a high outlier is impossible in {too_small.with_noun("sample")}, ")
+    text.add("with so few units inspected\n")
+  }
+
   for change in changes.sorted_by(time => time.moment) { text.add("Process change: {change}\n") }
 
   text

@@ -1,5 +1,6 @@
 p chart, for defective units in samples of varying size
 Baseline: 20 readings in 20 samples, from 2027-01-04T00:00 to 2027-01-04T00:19
+Caution: a high outlier is impossible in 1 sample, with so few units inspected
 Process change: 2027-01-04T00:28
 
 Defective units per 100: center 20.00, limits 14.00 to 26.00 for a sample of 400
