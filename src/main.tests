@@ -1080,3 +1080,40 @@ test "a sample that would be just on its limit is too small, and a larger one is
       == [[size_caution("2 samples")]]
   })
 }
+
+const one_unit = "Each row counts as one unit, since no column is named inspected"
+
+test "a column that's named a little differently isn't ignored without a word" with scenarios {
+  input = file_of("defects,units inspected", List.filled(20, "5,100"[..]) + ["9,10"])
+  with_tool(() => {
+    expect remarks(baseline, input) == [[one_unit]]
+    expect warnings_about(input).is_empty()
+  })
+}
+
+test "defects that are logged by kind aren't taken for units without a word" with scenarios {
+  samples = alternating("1"[..], "3"[..]) + ["4;4;4"] + alternating("2"[..], "4"[..]) + ["7"]
+  options = [
+    baseline_for("cans", 0, 19),
+    baseline_for("jars", 21, 40),
+    "--baseline tubs=none",
+    change_to("jars", 21),
+    change_to("tubs", 41),
+  ].join(" ")
+  input = file_of("defects", samples)
+  with_tool(() => {
+    expect remarks(options, input) == [[one_unit], [one_unit, "Process change: {minute(21)}"]]
+    expect run_command("- {options}", input: input).stdout
+      .ends_with("== tubs ==\nNot judged: 1 reading in 1 sample\n\n{ending([], 1)}")
+  })
+}
+
+test "nothing is assumed if the column is there, even with every amount 1" with scenarios {
+  input = file_of("defects,Inspected", alternating("1,1"[..], "3,1"[..]) + ["12,1"])
+  with_tool(() => {
+    expect remarks(baseline, input) == [[]]
+    expect warnings_about(input) == [
+      "1. Defects: high outlier, began at {minute(20)}:  12.00 is above the upper limit of 6.24",
+    ]
+  })
+}
