@@ -1117,3 +1117,36 @@ test "nothing is assumed if the column is there, even with every amount 1" with 
     ]
   })
 }
+
+// Puts the line about units in each heading, after its Baseline: line and any caution.
+fn with_one_unit(report: Str) -> Text {
+  lines = report.lines()
+  var text = ""
+  for at, line in lines {
+    text.add("{line}\n")
+    is_before = line.starts_with("Baseline: ") or line == baseline_caution
+    if is_before and lines[at + 1] != baseline_caution { text.add("{one_unit}\n") }
+  }
+
+  text
+}
+
+// A file of defective units is refused without the column.
+type MayLackAmounts = Chart where it is not :np | :p
+
+test "a file without amounts is charted as with amounts of 1, and says so if it has defects" (
+  chart: MayLackAmounts,
+  seed: u64,
+) with scenarios {
+  var mixed = MixedTrial(chart, seed), rng = random.new(seed)
+  for edit row in mixed.rows { row.units = 10 }
+  name = ["units inspected", "inspected units", "inspect", "n", ""][rng.below(5)]
+  handover = if rng.below(2) == 0 { since(mixed.rows[0].minute) } else { "" }
+  options = "- {mixed.options()} {handover}"
+  with_tool(() => {
+    var expected = run_command(options, input: mixed.file())
+    expect not expected.stdout.contains(one_unit)
+    if mixed.kind is :defects { expected.stdout = with_one_unit(expected.stdout) }
+    expect run_command(options, input: mixed.file().replace("inspected", name)) == expected
+  })
+}
