@@ -50,6 +50,8 @@
   period gets `No samples to show`, and then no line of its heading is given.
 - Faults are reported in this order: the options, the file's cells, mixed UTC offsets, and then each
   name's baseline. Only the last has a name in front.
+- After `Baseline:`, a heading has the caution about the baseline's own warnings, then the caution about
+  small samples or the line about units, and then the process changes.
 - Warnings that begin at one sample are in the order of their panels. Within a panel, a high outlier
   comes first, and then a low one, a shift, and a climb or a fall.
 - A run that outlasts its minimum is listed whole: a shift of 12 points is one warning that lists the
@@ -83,7 +85,7 @@
   shifts, climbs and falls go by the means, and their warnings list whole samples.
 - On an X-bar chart, a single reading has no point on the S panel.
 - On an np or c chart, a sample of another size is scaled to the baseline's size. A p chart is per 100
-  units. Counts that share a time are added up. Without `inspected`, each row of defects is one unit.
+  units. Counts that share a time are added up.
 - Amounts that share a time are added up to 14 digits, so 0.1 and 0.2 are the size of 0.3. Whole
   amounts are added exactly, up to about 9e15.
 - No limit for a count or a spread is below zero, and none for defective units is above all of them.

@@ -62,6 +62,11 @@ were defective. The heading counts such samples, including the baseline's:
 
     Caution: a high outlier is impossible in 111 samples, with so few units inspected
 
+If a file of defects has no `inspected` column, each row is one unit. So a column such as
+`units inspected` is ignored, and three rows at one time are three units. Each heading says so:
+
+    Each row counts as one unit, since no column is named inspected
+
 ## Several products
 Name the baselines, and one run charts each product by its own limits. Here the line changes over from
 500 g packs to 750 g at 09:35, and returns at 13:35:

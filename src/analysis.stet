@@ -12,6 +12,7 @@ import ./times { Period, Time }
 
 pub data Analysis {
   kind: Kind,
+  assumes_units: Bool,
   samples: List<Sample>,
   baseline: Baseline,
   standard: Standard,
@@ -38,6 +39,7 @@ pub fn analyze(dataset: Dataset, period: Period, changes: [Time]) -> Analysis {
   claim if succeeds {
     (last Standard.fit returned fitted and identical(result.standard, fitted))
       and result.kind == dataset.kind
+      and result.assumes_units == dataset.assumes_units
       and identical(result.samples, group(dataset.readings))
       and identical(result.baseline.samples, samples_during(dataset.readings, period))
   }
@@ -94,7 +96,7 @@ pub fn analyze(dataset: Dataset, period: Period, changes: [Time]) -> Analysis {
     succeeds or Standard.fit failed _
   }
 
-  Dataset { kind, readings } = dataset
+  Dataset { kind, readings, assumes_units } = dataset
   for change in changes { check_clock(change, period) }
   for reading in readings { check_clock(reading.time, period) }
 
@@ -106,7 +108,7 @@ pub fn analyze(dataset: Dataset, period: Period, changes: [Time]) -> Analysis {
     panels.push(Panel(standard, spread, samples, changes))
   }
 
-  Analysis { kind, samples, baseline, standard, panels }
+  Analysis { kind, assumes_units, samples, baseline, standard, panels }
 }
 
 // Whether the baseline's own points make a pattern, which suggests that things didn't run well.

@@ -18,7 +18,11 @@ pub data Reading {
   units: F64,  // how much was inspected, which is 1 for a measurement
 }
 
-pub data Dataset { kind: Kind, readings: List<Reading> }
+pub data Dataset {
+  kind: Kind,
+  readings: List<Reading>,
+  assumes_units: Bool = false,  // it's a file of defects that doesn't say how much was inspected
+}
 
 // These ranges keep every total, rate and limit finite, and every count exact.
 const max_magnitude = 1e100
@@ -81,7 +85,7 @@ fn number_in(row: Row, column: Str, expected: Number) -> F64 {
   fail BadData.bad_cell(row.line, column, text, expected.description)
 }
 
-fn parse_row(row: Row, kind: Kind) -> Reading {
+fn parse_row(row: Row, kind: Kind, assumes_units: Bool) -> Reading {
   if row.cells.size != row.header.names.size {
     fail csv.ParseError { line: row.line, kind: :wrong_cell_count }
   }
@@ -93,7 +97,7 @@ fn parse_row(row: Row, kind: Kind) -> Reading {
   value = number_in(row, kind.column, if kind is :measurements { :measurement } else { :count })
   units = match kind {
     :defectives => number_in(row, "inspected", :unit_count)
-    :defects if row.header.names.has("inspected") => number_in(row, "inspected", :amount)
+    :defects if not assumes_units => number_in(row, "inspected", :amount)
     :defects | :measurements => 1.0
   }
 
@@ -123,11 +127,12 @@ pub fn parse(bytes: [u8]) -> Dataset {
   header = Header { line: rows.line, names: rows.row.map(name => name.trim().lower_ascii()) }
   if not header.names.has("time") { fail BadData.missing_column("time") }
   [kind] = Kind.all.filter(known => header.names.has(known.column)) else fail BadData.unclear_kind
+  assumes_units = kind is :defects and not header.names.has("inspected")
 
   var readings = List<Reading>()
   while next_row(edit rows) {
-    readings.push(parse_row(Row { header, line: rows.line, cells: rows.row }, kind))
+    readings.push(parse_row(Row { header, line: rows.line, cells: rows.row }, kind, assumes_units))
   }
 
-  Dataset { kind, readings }
+  Dataset { kind, readings, assumes_units }
 }

@@ -98,6 +98,10 @@ fn heading(analysis: Analysis, changes: [Time]) -> Text {
     text.add("with so few units inspected\n")
   }
 
+  if analysis.assumes_units {
+    text.add("Each row counts as one unit, since no column is named inspected\n")
+  }
+
   for change in changes.sorted_by(time => time.moment) { text.add("Process change: {change}\n") }
 
   text

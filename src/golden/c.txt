@@ -1,5 +1,6 @@
 c chart, for defects in samples of one size
 Baseline: 20 readings in 20 samples, from 2027-01-04T00:00 to 2027-01-04T00:19
+Each row counts as one unit, since no column is named inspected
 
 Defects: center 16.0, limits 4.0 to 28.0 for a sample of 1
                        ----------------------------------------- baseline begins

@@ -1,6 +1,7 @@
 == cans ==
 c chart, for defects in samples of one size
 Baseline: 20 readings in 20 samples, from 2027-01-04T00:00 to 2027-01-04T00:19
+Each row counts as one unit, since no column is named inspected
 
 Defects: center 0.30, limits 0.00 to 1.94 for a sample of 1
                        ----------------------------------------- baseline begins
@@ -38,6 +39,7 @@ Defects: center 0.30, limits 0.00 to 1.94 for a sample of 1
 == jars ==
 c chart, for defects in samples of one size
 Baseline: 20 readings in 20 samples, from 2027-01-04T00:29 to 2027-01-04T00:48
+Each row counts as one unit, since no column is named inspected
 Process change: 2027-01-04T00:29
 
 Defects: center 2.00, limits 0.00 to 6.24 for a sample of 1

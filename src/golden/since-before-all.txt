@@ -2,6 +2,7 @@ Since 2027-01-04T00:00
 
 c chart, for defects in samples of one size
 Baseline: 20 readings in 20 samples, from 2027-01-04T00:05 to 2027-01-04T00:24
+Each row counts as one unit, since no column is named inspected
 
 Defects: center 2.00, limits 0.00 to 6.24 for a sample of 1
                        ----------------------------------------- baseline begins
