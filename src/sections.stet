@@ -38,6 +38,9 @@ pub fn judge(dataset: Dataset, schedule: Schedule, since: Time?) -> List<Section
     fails == (analyze failed _)
   }
 
+  // Each reading and each change has its product looked up once, however many products there are.
+  claim Schedule.product_at.calls.size <= dataset.readings.size + schedule.changes.size
+
   check_clocks(dataset.readings, schedule, since)
   changes = schedule.changes.map(change => change.time)
   var sections = List<Section>()

@@ -25,3 +25,12 @@ chart '
 [ "$(grep -c '^Process change: ' out)" = 3000 ]
 [ "$(grep -c '^2027-' out)" = 120000 ]
 grep -q '^No warnings$' out
+
+# It's as quick if the lots come back, in any order and among plain changes, and most aren't judged.
+chart '
+  print "--baseline lot" lot "=" (lot % 10 ? "none" : "2027-01-01..2027-01-01")
+  print "--change lot" lot "=" when(10 * lot)
+  print "--change lot" lot "=" when(59990 - 10 * lot)
+  print "--change " when(10 * lot + 5)'
+[ "$(grep -c '^Process change: ' out)" = 900 ]
+grep -q '^No warnings (54,000 samples not judged)$' out
