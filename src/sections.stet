@@ -43,6 +43,7 @@ pub fn judge(dataset: Dataset, schedule: Schedule, since: Time?) -> List<Section
 
   check_clocks(dataset.readings, schedule, since)
   changes = schedule.changes.map(change => change.time)
+  own_changes = share_out_changes(changes, schedule)
   var sections = List<Section>()
   for at, readings in take share_out(dataset.readings, schedule) {
     Product { name, period } = schedule.products[at]
@@ -55,8 +56,7 @@ pub fn judge(dataset: Dataset, schedule: Schedule, since: Time?) -> List<Section
       :not_judged(group(readings))
     }
 
-    own_changes = changes.filter(change => schedule.product_at(change.moment) == at)
-    sections.push(Section { name, changes: own_changes, outcome })
+    sections.push(Section { name, changes: own_changes[at], outcome })
   }
 
   sections
@@ -67,7 +67,7 @@ spec fn is_section_for(section: Section, at: Int, dataset: Dataset, schedule: Sc
   changes = schedule.changes.map(change => change.time)
   0 <= at < schedule.products.size
     and section.name == schedule.products[at].name
-    and section.changes == changes.filter(change => schedule.product_at(change.moment) == at)
+    and section.changes == changes_of(at, changes, schedule)
     and match section.outcome {
       :not_judged(samples) =>
         schedule.products[at].period is none and identical(samples, group(own))
@@ -97,6 +97,24 @@ fn share_out(readings: [Reading], schedule: Schedule) -> List<List<Reading>> {
     }
 
     shares[schedule.product_at(reading.time.moment)].push(reading)
+  }
+
+  shares
+}
+
+spec fn changes_of(at: Int, changes: [Time], schedule: Schedule) -> [Time] {
+  changes.filter(change => schedule.product_at(change.moment) == at)
+}
+
+fn share_out_changes(changes: [Time], schedule: Schedule) -> List<List<Time>> {
+  claim result.size == schedule.products.size
+  claim every at, share in result { share == changes_of(at, changes, schedule) }
+
+  var shares = List.filled(schedule.products.size, List<Time>())
+  for done, change in changes {
+    invariant every at, share in shares { share == changes_of(at, changes[..done], schedule) }
+
+    shares[schedule.product_at(change.moment)].push(change)
   }
 
   shares
