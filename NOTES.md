@@ -1,11 +1,7 @@
 # Notes
 
 ## Open questions
-- Should a warning that straddles `--since` list its earlier readings? The ticket says that the warnings
-  don't go back over them. But cutting the list would break rule 2, which is in SPEC.md, and dropping the
-  warning would hide a shift that's still going on, against rule 5. So it's listed whole, from where it
-  began. The same goes for a moving range's outlier at the first sample shown, which lists the sample
-  before. The panels never go back.
+None.
 
 ## Rules that must always hold
 1. Readings after the baseline never move its limits.
@@ -32,6 +28,8 @@
 
 ## Other rules
 - A baseline needs 20 samples. Readings that share a time are one sample, so 4 groups of 5 aren't enough.
+- A baseline's period may end after the log does. Each new reading in it then joins the baseline, and
+  moves the limits.
 - A plain process change ends runs and sets no new limits. To judge the new process by its own limits,
   give it a name and a baseline. A baseline may span a change, and then has one center for both
   processes.
@@ -98,9 +96,10 @@
 - Either all times have a UTC offset, in the file and the options, or none do. That includes `--since`,
   and samples that aren't judged or shown. Two named changes of which only one has an offset are refused
   for that, and never as being at one moment. Without offsets, the hour that repeats when clocks go back
-  can't be told from the first one.
+  can't be told from the first one. A date alone has no offset.
 - Rows may be in any order. Column names may be in any case, and other columns are ignored, even if
   they share a name. One bad or empty cell refuses the whole file, with its line.
+- A row that's there twice is two readings, and a last row with no line ending is read as it stands.
 - In the rule about lone quotes, tabs and no-break or other Unicode spaces count as spaces, and a bare CR
   as a line break, or rule 14 wouldn't hold. It's checked before the row's other faults, unless the row
   isn't CSV at all, as when a quote is never closed or has a space after its close.

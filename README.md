@@ -229,4 +229,11 @@ Nothing is proved about Python, including that it gives the same answer for the 
   from a separate run on each product's readings.
 - **The report with `--since`:** on those generated lines, it's compared with the full report, from which
   the earlier rows, dividers, changes and warnings are struck out.
-- **Reading** the file, the times and the options.
+- **The caution about small samples:** on generated np and p charts, its count is compared with what
+  happens when each sample is charted again with every unit defective.
+- **The line about units:** on generated lines, a report without `inspected` is compared with the one for
+  amounts of 1.
+- **Reading** the file, the times and the options. Files with generated notes, ditto marks among them,
+  have to give every reading or be refused.
+- **Speed:** 60,000 readings under 3,000 names take about 2 seconds. The time grows with the readings
+  times the names or changes.

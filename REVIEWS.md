@@ -103,3 +103,7 @@ another is given, the baseline is 20 single readings that alternate 10 and 11.
     refused, so a later sample with 50 defects isn't reported.
 16. **Will there ever be thousands of names, such as one for each lot?** On 60,000 rows with a change for
     each name, 1,000 names take 2 s, 2,000 take 12 s and 3,000 take 42 s. The ticket asked for 20.
+
+## 2027-01-06, the owner's answers
+Questions 3, 9, 10, 11 and 16 were faults, and README.md says what the program does now. The others are
+settled as the program behaves, so a warning that straddles `--since` is listed whole.
