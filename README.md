@@ -31,7 +31,8 @@ Time runs down the page. These are parts of [the whole output](examples/fill-wei
   quoted cells may span lines, so other stray quotes can still join rows, as `"ok` does with a later `6"`.
 - `--baseline FROM..TO` includes both ends, and needs at least 20 samples. An individuals chart also
   needs 10 moving ranges there, and has none across a process change.
-- `--change TIME` declares a process change, and may be repeated.
+- `--change TIME` declares a process change, and may be repeated. It ends runs and sets no new limits. To
+  judge the new process by its own limits, give it a name and a baseline.
 - Both may have a name in front, to chart [several products](#several-products).
 - `--since TIME` shows just what has happened [since a handover](#since-a-handover).
 - The exit code is 0 for a chart, with or without warnings, 1 for data that's refused, 2 for a wrong
@@ -149,10 +150,13 @@ These are parts of [the whole output](examples/handover.txt):
 - A warning always lists all the readings that triggered it. So a run that began earlier and reached
   that time, like the shift above, is listed whole, and a moving range's outlier has both its samples.
 - Headings give only the process changes from that time on. Their other lines, and the rows that
-  remain, are just as in the full report.
-- Samples that aren't judged are counted from that time on.
-- A product that has a period but no samples from then on gets the line `No samples to show`, and so
-  does a run without names. The exit code is still 0.
+  remain, are just as in the full report, with its scale, column widths and marks. So the shift above has
+  its S, but no row that says "begins".
+- The dividers "process change" and "baseline begins" stay or go with the sample below them, and
+  "baseline ends" with the one above. So a change that the heading leaves out may still have a divider.
+- Samples that aren't judged are counted from that time on, even if that makes 0.
+- A product that has a period but no samples from then on gets the line `No samples to show` in place of
+  its heading and chart, and so does a run without names. The exit code is still 0.
 - A malformed or repeated `--since` exits with 2. Its time must have a UTC offset if the other times do,
   and none if they don't, or the exit code is 1.
 
