@@ -24,7 +24,7 @@ fn file_of(columns: Str, samples: [Str]) -> Text {
 
 fn weights(later: [Str]) -> Text { file_of("value", alternating("10"[..], "11"[..]) + later) }
 
-fn refusal(message: Str) -> CommandResult {
+fn refused_with(message: Str) -> CommandResult {
   CommandResult { exit_code: 1, stderr: "spc: {message}\n" }
 }
 
@@ -146,11 +146,8 @@ test "a warning about a count says how much was inspected" with scenarios {
 // The limits in these files were checked by hand. test/run.sh has the individuals chart's output.
 const golden = embed "golden/"
 
-fn check_output(name: Str, input: Str, options: Str = "") {
-  check_run(name, input, "{baseline} {options}")
-}
-
-fn check_run(name: Str, input: Str, options: Str) {
+// The command succeeds, and its whole output is the file of that name.
+fn check_golden(name: Str, input: Str, options: Str) {
   (_, expected) = golden.first_where(file => file.0 == name) else panic("there's no {name}")
   with_tool(() => {
     expect run_command("- {options}", input: input)
@@ -160,27 +157,35 @@ fn check_run(name: Str, input: Str, options: Str) {
 
 test "the whole output of an X-bar and S chart" with scenarios {
   samples = alternating("9;10;11"[..], "10;11;12"[..]) + ["13;14", "5;10;15", "10"]
-  check_output("means.txt", file_of("value", samples))
+  check_golden("means.txt", file_of("value", samples), baseline)
 }
 
 test "the whole output of an np chart" with scenarios {
   samples = alternating("8,100"[..], "12,100"[..])
     + ["12,100", "11,100", "10,100", "9,100", "8,100", "4,200"]
-  check_output("np.txt", file_of("defective,inspected", samples))
+  check_golden("np.txt", file_of("defective,inspected", samples), baseline)
 }
 
 test "the whole output of a p chart" with scenarios {
   samples = alternating("24,100"[..], "76,400"[..]) + List.filled(8, "38,200"[..]) + ["0,1"]
-  check_output("p.txt", file_of("defective,inspected", samples), "--change 2027-01-04T00:28")
+  check_golden(
+    "p.txt",
+    file_of("defective,inspected", samples),
+    "{baseline} --change 2027-01-04T00:28",
+  )
 }
 
 test "the whole output of a c chart" with scenarios {
-  check_output("c.txt", file_of("defects", alternating("12"[..], "20"[..]) + ["28", "29", "3"]))
+  check_golden(
+    "c.txt",
+    file_of("defects", alternating("12"[..], "20"[..]) + ["28", "29", "3"]),
+    baseline,
+  )
 }
 
 test "the whole output of a u chart" with scenarios {
   samples = alternating("6,1"[..], "34,9"[..]) + ["11,1", "20,2;10,0.5", "0,9"]
-  check_output("u.txt", file_of("defects,inspected", samples))
+  check_golden("u.txt", file_of("defects,inspected", samples), baseline)
 }
 
 fn panel_headings(input: Str) -> List<Text> {
@@ -473,20 +478,21 @@ test "a baseline's climb still gets a caution when it goes on afterward" with sc
 
 test "data that can't be charted is refused" with scenarios {
   with_tool(() => {
-    expect run_command("- --baseline 2027-01-04T00:01..2027-01-04", input: weights([])) == refusal(
-      "the baseline has too few readings: it needs them at 20 different times, and has them at 19"
-    )
+    expect run_command("- --baseline 2027-01-04T00:01..2027-01-04", input: weights([]))
+      == refused_with(
+        "the baseline has too few readings: it needs them at 20 different times, and has them at 19"
+      )
     expect run_command("- {baseline}", input: file_of("defects", List.filled(20, "0"[..])))
-      == refusal("the baseline shows no variation to set limits from")
+      == refused_with("the baseline shows no variation to set limits from")
     expect run_command("- {baseline}", input: weights(["x"]))
-      == refusal(`line 22: value must be a number from -1e100 to 1e100, not "x"`)
+      == refused_with(`line 22: value must be a number from -1e100 to 1e100, not "x"`)
   })
 }
 
 test "an individuals chart is refused with 9 moving ranges, and drawn with 10" with scenarios {
   changes = List.filled_by(10, at => "--change {minute(at + 1)}")
   with_tool(() => {
-    expect run_command("- {baseline} {changes.join(" ")}", input: weights([])) == refusal(
+    expect run_command("- {baseline} {changes.join(" ")}", input: weights([])) == refused_with(
       "the baseline has too few readings: it needs 10 moving ranges, "
         + "and its process changes leave 9"
     )
@@ -506,17 +512,17 @@ test "a baseline that varies isn't told that it shows no variation at all" with 
     expect run_command(
       "- {baseline}",
       input: file_of("value", alternating("10;10"[..], "11;11"[..])),
-    ) == refusal("the baseline shows no variation within its groups to set limits from")
+    ) == refused_with("the baseline shows no variation within its groups to set limits from")
 
     step = file_of("value", List.filled(10, "10"[..]) + List.filled(10, "11"[..]))
-    expect run_command("- {baseline} --change 2027-01-04T00:10", input: step) == refusal(
+    expect run_command("- {baseline} --change 2027-01-04T00:10", input: step) == refused_with(
       "the baseline shows no variation between samples of one process to set limits from"
     )
   })
 }
 
 test "times with and without an offset aren't mixed" with scenarios {
-  mixed = refusal(
+  mixed = refused_with(
     "2027-01-04T01:00Z and 2027-01-04T00:00 can't be compared: "
       + "give every time a UTC offset, or none"
   )
@@ -559,7 +565,7 @@ test "a product that comes back gets its old limits, and its runs start afresh" 
     change_to("750g", 24),
     change_to("500g", 46),
   ]
-  check_run("return.txt", file_of("value", samples), options.join(" "))
+  check_golden("return.txt", file_of("value", samples), options.join(" "))
 }
 
 test "a baseline may gather short batches, with the rows and changes in any order" with scenarios {
@@ -576,20 +582,24 @@ test "a baseline may gather short batches, with the rows and changes in any orde
     change_to("Large-2", 10),
     change_to("small", 20),
   ]
-  check_run("batches.txt", input, options.join(" "))
+  check_golden("batches.txt", input, options.join(" "))
 }
 
 test "each name has its own expected count" with scenarios {
   cans = List.filled_by(29, at => if [1, 5, 8, 12, 15, 19].has(at) { "1"[..] } else { "0" })
   input = file_of("defects", cans + alternating("1"[..], "3"[..]) + ["0"; 9])
   options = "{baseline_for("cans", 0, 19)} {baseline_for("jars", 29, 48)} {change_to("jars", 29)}"
-  check_run("expected.txt", input, options)
+  check_golden("expected.txt", input, options)
 }
 
 test "samples that aren't judged are counted" with scenarios {
   input = file_of("value", small_packs() + ["1000;1002"; 4] + ["501"])
   changes = "{change_to("1kg", 20)} {change_to("500g", 24)}"
-  check_run("not-judged.txt", input, "{baseline_for("500g", 0, 19)} --baseline 1kg=none {changes}")
+  check_golden(
+    "not-judged.txt",
+    input,
+    "{baseline_for("500g", 0, 19)} --baseline 1kg=none {changes}",
+  )
 }
 
 test "the count of warnings says how many samples weren't judged in all, if any" with scenarios {
@@ -610,7 +620,7 @@ test "the count of warnings says how many samples weren't judged in all, if any"
 
 test "a single named baseline gets a section" with scenarios {
   input = file_of("defective,inspected", alternating("1,50"[..], "3,50"[..]) + ["9,50"])
-  check_run("one-name.txt", input, baseline_for("A", 0, 19))
+  check_golden("one-name.txt", input, baseline_for("A", 0, 19))
 }
 
 fn run_on_packs(changes: Str) -> CommandResult {
@@ -622,7 +632,7 @@ fn run_on_packs(changes: Str) -> CommandResult {
 
 test "one name's short baseline refuses the whole file" with scenarios {
   with_tool(() => {
-    expect run_on_packs(change_to("750g", 21)) == refusal(
+    expect run_on_packs(change_to("750g", 21)) == refused_with(
       "750g: the baseline has too few readings: it needs them at 20 different times, "
         + "and has them at 19"
     )
@@ -689,7 +699,7 @@ fn split_by_hand(mixed: MixedTrial) -> CommandResult {
 
     result = run_alone(mixed, rows, first, last)
     if result.exit_code != 0 {
-      return refusal("p{product}: {result.stderr.trim_prefix("spc: ").trim_end()}")
+      return refused_with("p{product}: {result.stderr.trim_prefix("spc: ").trim_end()}")
     }
 
     (chart, some(list)) = result.stdout.cut_text(legend) else panic("a report has a key")
@@ -733,7 +743,7 @@ fn two_outliers() -> Text {
 }
 
 test "--since leaves out earlier rows and warnings" with scenarios {
-  check_output("since.txt", two_outliers(), since(24))
+  check_golden("since.txt", two_outliers(), "{baseline} {since(24)}")
 }
 
 test "--since covers each product, and the samples that aren't judged" with scenarios {
@@ -748,21 +758,21 @@ test "--since covers each product, and the samples that aren't judged" with scen
     since(43),
   ]
   input = file_of("value", small_packs() + large_packs() + later)
-  check_run("since-products.txt", input, options.join(" "))
+  check_golden("since-products.txt", input, options.join(" "))
 }
 
 test "--since keeps a heading's caution, but not its earlier changes" with scenarios {
   var samples = alternating("1,50"[..], "3,50"[..]) + alternating("3,50"[..], "4,50"[..])[..9]
   samples[2] = "9,50"
   input = file_of("defective,inspected", samples + ["1,50"])
-  options = "--change {minute(6)} --change {minute(20)} {since(18)}"
-  check_output("since-in-baseline.txt", input, options)
+  options = "{baseline} --change {minute(6)} --change {minute(20)} {since(18)}"
+  check_golden("since-in-baseline.txt", input, options)
 }
 
 test "--since before the first sample leaves nothing out" with scenarios {
   var input = "time,defects\n"
   for at, count in alternating(1, 3) + [9] { input.add("{minute(at + 5)},{count}\n") }
-  check_run("since-before-all.txt", input, "--baseline {minute(5)}..{minute(24)} {since(0)}")
+  check_golden("since-before-all.txt", input, "--baseline {minute(5)}..{minute(24)} {since(0)}")
 }
 
 test "--since after the last sample has no samples to show" with scenarios {
@@ -824,12 +834,12 @@ test "a fault from before --since still refuses the file" with scenarios {
   options = "{baseline_for("500g", 0, 18)} {baseline_for("750g", 19, 38)} {change_to("750g", 19)}"
   input = file_of("value", small_packs()[..19] + large_packs())
   with_tool(() => {
-    expect run_command("- {options} {since(30)}", input: input) == refusal(
+    expect run_command("- {options} {since(30)}", input: input) == refused_with(
       "500g: the baseline has too few readings: it needs them at 20 different times, "
         + "and has them at 19"
     )
     expect run_command("- {baseline} {since(21)}", input: weights(["x", "10"]))
-      == refusal(`line 22: value must be a number from -1e100 to 1e100, not "x"`)
+      == refused_with(`line 22: value must be a number from -1e100 to 1e100, not "x"`)
   })
 }
 
@@ -858,9 +868,9 @@ test "--since has a UTC offset just if the other times do" with scenarios {
   options = "- --baseline {minute(0)}Z..{minute(19)}Z"
   with_tool(() => {
     expect run_command("- {baseline} {since(24)}Z", input: two_outliers())
-      == refusal("{minute(24)}Z and {minute(0)} {advice}")
+      == refused_with("{minute(24)}Z and {minute(0)} {advice}")
     expect run_command("{options} {since(24)}", input: zoned)
-      == refusal("{minute(24)} and {minute(0)}Z {advice}")
+      == refused_with("{minute(24)} and {minute(0)}Z {advice}")
 
     output = run_command("{options} --since 2027-01-04T02:24+02:00", input: zoned).stdout
     expect output.starts_with("Since 2027-01-04T02:24+02:00\n\n")
@@ -961,9 +971,9 @@ test "ditto marks that would lose a reading refuse the file" with scenarios {
     file_of("note,value", alternating(",10"[..], ",11"[..]) + ["\"new\nroll\",10", `" ,99`, `",11`])
   with_tool(() => {
     expect run_command("- {baseline}", input: noted_weights(["10,new roll", `11,"`, `99,"`]))
-      == refusal("line 23: a lone quote joins this row to a later line")
+      == refused_with("line 23: a lone quote joins this row to a later line")
     expect run_command("- {baseline}", input: in_the_middle)
-      == refusal("line 24: a lone quote joins this row to a later line")
+      == refused_with("line 24: a lone quote joins this row to a later line")
   })
 }
 
