@@ -4,6 +4,7 @@ import ./charts { Chart }
 import ./helpers { alternating, counted, first_minutes, measured, minute, report_of }
 import ./model { Model, is_same_point }
 import ./patterns { Pattern, Run }
+import ./printed { PrintedReport }
 import ./readings { Reading }
 import ./trials { Counts, Trial }
 
@@ -36,12 +37,9 @@ test "later readings and changes never move the limits" (later: [(Later, u8, u8)
   after = analyze(dataset, first_minutes(20), [minute(change)])
   expect after.standard == before.standard
   for at, panel in before.panels { expect after.panels[at].slots[..20] == panel.slots }
-  expect printed_limits(after) == printed_limits(before)
-  expect printed_limits(after).size == after.panels.size
-}
-
-fn printed_limits(analysis: Analysis) -> List<Text> {
-  report_of(analysis).lines().filter(line => line.contains(", limits ")).map(line => "{line}")
+  headings = PrintedReport(report_of(after)).panel_headings()
+  expect headings == PrintedReport(report_of(before)).panel_headings()
+  expect headings.size == after.panels.size
 }
 
 // Readings in a straight line, which make runs far more often than separate random ones would.

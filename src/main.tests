@@ -6,6 +6,7 @@ import ./drawing { legend }
 import ./helpers { alternating, minute }
 import ./model { Model, ModelPanel, ModelWarning, product_in_force }
 import ./patterns { Limits, Pattern, Point }
+import ./printed { PrintedReport }
 import ./trials { MixedTrial, Row, Trial, decimal }
 
 const baseline = "--baseline 2027-01-04T00:00..2027-01-04T00:19"
@@ -23,6 +24,13 @@ fn file_of(columns: Str, samples: [Str]) -> Text {
 }
 
 fn weights(later: [Str]) -> Text { file_of("value", alternating("10"[..], "11"[..]) + later) }
+
+// The report of a run that has to succeed.
+fn run_report(options: Str, input: Str) -> PrintedReport {
+  result = run_command("- {options}", input: input)
+  expect result.exit_code == 0
+  PrintedReport(result.stdout)
+}
 
 fn refused_with(message: Str) -> CommandResult {
   CommandResult { exit_code: 1, stderr: "spc: {message}\n" }
@@ -188,25 +196,21 @@ test "the whole output of a u chart" with scenarios {
   check_golden("u.txt", file_of("defects,inspected", samples), baseline)
 }
 
-fn panel_headings(input: Str) -> List<Text> {
-  output = run_command("- {baseline}", input: input).stdout
-  output.lines().filter(line => line.contains(", limits ")).map(line => "{line}")
-}
-
 test "a heading goes by the baseline's median size, or the larger of the middle two"
     with scenarios {
   // There are 4 defects to the unit. The later samples would make the median 400.
   samples: List<Str> = List.filled(9, "400,100"[..]) + ["16,4", "36,9"] + List.filled(9, "4,1"[..])
   input = file_of("defects,inspected", samples + List.filled(30, "1600,400"[..]))
   with_tool(() => {
-    expect panel_headings(input)
+    expect run_report(baseline, input).panel_headings()
       == ["Defects per unit: center 4.00, limits 2.00 to 6.00 for a sample of 9"]
   })
 }
 
 test "the S panel has a heading even if half of the samples are single readings" with scenarios {
+  input = file_of("value", alternating("10"[..], "9;10;11"[..]))
   with_tool(() => {
-    expect panel_headings(file_of("value", alternating("10"[..], "9;10;11"[..]))) == [
+    expect run_report(baseline, input).panel_headings() == [
       "Group mean: center 10.00, limits 8.05 to 11.95 for a sample of 3",
       "Group deviation: center 1.00, limits 0.00 to 2.57 for a sample of 3",
     ]
@@ -216,16 +220,9 @@ test "the S panel has a heading even if half of the samples are single readings"
 test "a c chart's heading names the amount inspected, as it is on paper" with scenarios {
   input = file_of("defects,inspected", alternating("4,0.1;8,0.2"[..], "20,0.3"[..]))
   with_tool(() => {
-    expect panel_headings(input)
+    expect run_report(baseline, input).panel_headings()
       == ["Defects per 0.3: center 16.0, limits 4.0 to 28.0 for a sample of 0.3"]
   })
-}
-
-// The output's paragraphs: a heading, each panel, the key, a count and each warning.
-fn paragraphs_for(trial: Trial) -> List<Text> {
-  result = run_command("- {trial.options()}", input: trial.file())
-  expect result.exit_code == 0
-  result.stdout.trim_end().split_text("\n\n").map(paragraph => "{paragraph}")
 }
 
 fn as_listed(kind: readings.Kind, row: Row) -> Text {
@@ -243,10 +240,12 @@ test "each warning is printed once, with its start and just its readings" (chart
   trial = Trial(chart, seed)
   expected = Model(trial)
   with_tool(() => {
-    paragraphs = paragraphs_for(trial)
+    report = run_report(trial.options(), trial.file())
+    [section] = report.sections else panic("a run without names has one section")
+    expect section.panels.size == expected.panels.size
     var entries = List<(Int, Text, List<Text>)>()
     for at, panel in expected.panels {
-      name = paragraphs[1 + at].cut(':').0
+      name = section.panels[at].heading.cut(':').0
       for warning in panel.warnings {
         began = minute(expected.minutes[warning.start])
         rows = warning.rows.map(row => as_listed(trial.kind, row))
@@ -254,23 +253,21 @@ test "each warning is printed once, with its start and just its readings" (chart
       }
     }
 
-    printed = paragraphs[expected.panels.size + 3..]
-    expect printed.size == entries.size
+    expect report.warnings.size == entries.size
     for at, (_, title, rows) in entries.sorted_by(entry => entry.0) {
-      lines = printed[at].lines()
-      expect lines[0] == "{at + 1}. {title}"
-      expect lines[2..].map(line => line.words().list().join(" ")) == rows
+      warning = report.warnings[at]
+      expect warning.title == "{at + 1}. {title}"
+      expect warning.readings.map(line => line.words().list().join(" ")) == rows
     }
 
     alone = Model(trial.baseline_alone())
-    expect paragraphs[0].contains("\nCaution: ")
+    expect section.heading.any(line => line.starts_with("Caution: "))
       == alone.panels.any(panel => not panel.warnings.is_empty())
   })
 }
 
 // A drawn panel's dividers, and each row's time, marks and notes.
-fn outline(paragraph: Str, has_columns: Bool) -> List<Text> {
-  rows = paragraph.lines()[1..]
+fn outline(rows: [Text], has_columns: Bool) -> List<Text> {
   strip_start = rows.filter_map(row => row.find_bytes(" -----"))[0] + 1
   rows.map(row => {
     padded = row.pad_end(strip_start + 41)
@@ -358,10 +355,10 @@ test "each warning's points are marked, with where it began" (chart: Chart, seed
   trial = Trial(chart, seed)
   expected = Model(trial)
   with_tool(() => {
-    paragraphs = paragraphs_for(trial)
+    section = run_report(trial.options(), trial.file()).sections[0]
     for at, panel in expected.panels {
       has_columns = expected.chart is :individuals and panel.measure is :level
-      expect outline(paragraphs[1 + at], has_columns)
+      expect outline(section.panels[at].rows, has_columns)
         == expected_outline(trial, expected.minutes, panel, has_columns)
     }
   })
@@ -376,17 +373,6 @@ fn rare_defects(later: [Str]) -> Text {
   )
 }
 
-// Each warning's first two lines.
-fn warnings_about(input: Str) -> List<Text> {
-  lines = run_command("- {baseline}", input: input).stdout.lines().map(line => "{line}")
-  var warnings = List<Text>()
-  for at, line in lines {
-    if line.contains(", began at ") { warnings.push("{line}:{lines[at + 1]}") }
-  }
-
-  warnings
-}
-
 test "twelve clean samples aren't a shift if defects are rare" with scenarios {
   with_tool(() => {
     output = run_command("- {baseline}", input: rare_defects(List.filled(12, "0"[..]))).stdout
@@ -397,7 +383,7 @@ test "twelve clean samples aren't a shift if defects are rare" with scenarios {
 test "at 0.3 defects a sample, a shift down takes 50 clean samples" with scenarios {
   input = rare_defects(List.filled(49, "0"[..]) + ["1"] + List.filled(50, "0"[..]))
   with_tool(() => {
-    expect warnings_about(input) == [
+    expect run_report(baseline, input).warning_summaries() == [
       "1. Defects: sustained shift down, began at 2027-01-04T01:10:  "
         + "50 points in a row are below the center",
     ]
@@ -412,8 +398,9 @@ test "a shift down goes by how much was inspected, and a shift up doesn't" with 
     + List.filled(9, "0,100"[..])
     + List.filled(9, "2,100"[..])
     + List.filled(9, "1,200"[..])
+  input = file_of("defective,inspected", samples)
   with_tool(() => {
-    expect warnings_about(file_of("defective,inspected", samples)) == [
+    expect run_report(baseline, input).warning_summaries() == [
       "1. Defective units per 100: sustained shift up, began at 2027-01-04T00:29:  "
         + "9 points in a row are above the center",
       "2. Defective units per 100: sustained shift down, began at 2027-01-04T00:38:  "
@@ -989,19 +976,6 @@ test "other quoted cells are read, even over several lines" with scenarios {
   })
 }
 
-// The lines of each heading that come after its Baseline: line.
-fn remarks(options: Str, input: Str) -> List<List<Text>> {
-  result = run_command("- {options}", input: input)
-  expect result.exit_code == 0
-  var headings = List<List<Text>>()
-  for paragraph in result.stdout.split_text("\n\n") {
-    (_, some(rest)) = paragraph.cut_text("\nBaseline: ") else continue
-    headings.push(rest.lines()[1..].map(line => "{line}"))
-  }
-
-  headings
-}
-
 const baseline_caution =
   "Caution: the baseline has warnings of its own, so its limits may not be trustworthy"
 
@@ -1014,7 +988,9 @@ test "a pass/fail log that can't raise a high outlier says so" with scenarios {
   bad = List.filled(8, "1,1"[..]) + ["0,1"]
   (runs, samples) = each((10, "111 samples"), (110, "1,011 samples"))
   input = file_of("defective,inspected", good.repeat(2) + ["0,1"] + bad.repeat(runs))
-  with_tool(() => { expect remarks(baseline, input) == [[size_caution(samples)]] })
+  with_tool(() => {
+    expect run_report(baseline, input).remarks() == [[size_caution(samples)]]
+  })
 }
 
 test "--since keeps the count of samples that are too small, wherever the heading goes"
@@ -1023,7 +999,7 @@ test "--since keeps the count of samples that are too small, wherever the headin
   samples = start + alternating("6,20"[..], "4,20"[..])[4..] + ["3,3", "5,20", "4,4"]
   input = file_of("defective,inspected", samples)
   with_tool(() => {
-    expect remarks("{baseline} --change {minute(22)} {since(21)}", input)
+    expect run_report("{baseline} --change {minute(22)} {since(21)}", input).remarks()
       == [[baseline_caution, size_caution("1 sample"), "Process change: {minute(22)}"]]
     expect not run_command("- {baseline} {since(23)}", input: input).stdout.contains("Caution")
   })
@@ -1050,9 +1026,10 @@ fn file_of_defectives(samples: [(Int, Int)]) -> Text {
 
 // Charts each sample again after the last, with every unit defective, and counts those that pass.
 fn missed_at_worst(samples: [(Int, Int)]) -> Int {
-  raised = warnings_about(file_of_defectives(samples + samples.map(((_, units)) => (units, units))))
+  input = file_of_defectives(samples + samples.map(((_, units)) => (units, units)))
+  raised = run_report(baseline, input).warnings
   List.filled_by(samples.size, at => minute(samples.size + at)).count(time => {
-    not raised.any(warning => warning.contains("high outlier, began at {time}"))
+    not raised.any(warning => warning.title.contains("high outlier, began at {time}"))
   })
 }
 
@@ -1066,7 +1043,7 @@ test "each heading counts the samples that would pass with every unit defective"
     change_to("b", first.size),
   ]
   with_tool(() => {
-    headings = remarks(options.join(" "), file_of_defectives(first + second))
+    headings = run_report(options.join(" "), file_of_defectives(first + second)).remarks()
     for at, samples in [first, second] {
       missed = missed_at_worst(samples)
       expect headings[at].filter(line => line.contains("impossible"))
@@ -1086,7 +1063,7 @@ test "a sample that would be just on its limit is too small, and a larger one is
   later = ["0,{units}", "1,1;0,{units - 1}", "0,{units + 1}", "1,1;0,{units}"]
   samples = alternating(usual[..], other[..]) + later.map(sample => sample[..])
   with_tool(() => {
-    expect remarks(baseline, file_of("defective,inspected", samples))
+    expect run_report(baseline, file_of("defective,inspected", samples)).remarks()
       == [[size_caution("2 samples")]]
   })
 }
@@ -1096,8 +1073,8 @@ const one_unit = "Each row counts as one unit, since no column is named inspecte
 test "a column that's named a little differently isn't ignored without a word" with scenarios {
   input = file_of("defects,units inspected", List.filled(20, "5,100"[..]) + ["9,10"])
   with_tool(() => {
-    expect remarks(baseline, input) == [[one_unit]]
-    expect warnings_about(input).is_empty()
+    expect run_report(baseline, input).remarks() == [[one_unit]]
+    expect run_report(baseline, input).warnings.is_empty()
   })
 }
 
@@ -1112,7 +1089,8 @@ test "defects that are logged by kind aren't taken for units without a word" wit
   ].join(" ")
   input = file_of("defects", samples)
   with_tool(() => {
-    expect remarks(options, input) == [[one_unit], [one_unit, "Process change: {minute(21)}"]]
+    expect run_report(options, input).remarks()
+      == [[one_unit], [one_unit, "Process change: {minute(21)}"]]
     expect run_command("- {options}", input: input).stdout
       .ends_with("== tubs ==\nNot judged: 1 reading in 1 sample\n\n{ending([], 1)}")
   })
@@ -1121,8 +1099,8 @@ test "defects that are logged by kind aren't taken for units without a word" wit
 test "nothing is assumed if the column is there, even with every amount 1" with scenarios {
   input = file_of("defects,Inspected", alternating("1,1"[..], "3,1"[..]) + ["12,1"])
   with_tool(() => {
-    expect remarks(baseline, input) == [[]]
-    expect warnings_about(input) == [
+    expect run_report(baseline, input).remarks() == [[]]
+    expect run_report(baseline, input).warning_summaries() == [
       "1. Defects: high outlier, began at {minute(20)}:  12.00 is above the upper limit of 6.24",
     ]
   })
