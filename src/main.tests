@@ -261,8 +261,9 @@ test "each warning is printed once, with its start and just its readings" (chart
     }
 
     alone = Model(trial.baseline_alone())
-    expect section.heading.any(line => line.starts_with("Caution: "))
-      == alone.panels.any(panel => not panel.warnings.is_empty())
+    has_own_warning = alone.panels.any(panel => not panel.warnings.is_empty())
+    expect section.heading.filter(line => line.starts_with("Caution: "))
+      == if has_own_warning { [baseline_caution] } else { [] }
   })
 }
 
@@ -419,7 +420,8 @@ test "only the baseline's part of a shift down counts toward a caution" with sce
       input: file_of("defects", samples),
     ).stdout
     expect output.contains("\n  {clean + 5} points in a row are below the center\n")
-    expect output.contains("\nCaution: ") == (clean == 10)
+    cautions: List<Text> = if clean == 10 { [baseline_caution] } else { [] }
+    expect PrintedReport(output).remarks() == [cautions + [one_unit, "Process change: {minute(5)}"]]
   })
 }
 
@@ -447,8 +449,7 @@ test "the heading lists the changes in time order" with scenarios {
 test "a baseline with a warning of its own gets a caution" with scenarios {
   input = weights(["20"])
   with_tool(() => {
-    expect run_command("- --baseline 2027-01-04..2027-01-04", input: input).stdout
-      .contains("\nCaution: ")
+    expect run_report("--baseline 2027-01-04..2027-01-04", input).remarks() == [[baseline_caution]]
     after_baseline = run_command("- {baseline}", input: input).stdout
     expect after_baseline.contains("high outlier") and not after_baseline.contains("Caution")
   })
@@ -457,9 +458,9 @@ test "a baseline with a warning of its own gets a caution" with scenarios {
 test "a baseline's climb still gets a caution when it goes on afterward" with scenarios {
   climb: List<Str> = ["9", "9.5", "10", "10.5", "11", "11.5"]
   with_tool(() => {
-    options = "- --baseline 2027-01-04T00:00..2027-01-04T00:25"
-    expect run_command(options, input: weights(climb)).stdout.contains("\nCaution: ")
-    expect run_command(options, input: weights(climb + ["12"])).stdout.contains("\nCaution: ")
+    options = "--baseline 2027-01-04T00:00..2027-01-04T00:25"
+    expect run_report(options, weights(climb)).remarks() == [[baseline_caution]]
+    expect run_report(options, weights(climb + ["12"])).remarks() == [[baseline_caution]]
   })
 }
 
