@@ -3,38 +3,17 @@ import random
 import server/scenarios { CommandResult, run_command }
 import ./charts { Chart }
 import ./drawing { legend }
+import ./end_to_end/inputs {
+  baseline, baseline_for, change_to, file_of, large_packs, since, small_packs, weights,
+}
+import ./end_to_end/outputs { baseline_caution, check_golden, one_unit, refused_with, run_report }
 import ./helpers { alternating, minute }
 import ./model { Model, ModelPanel, ModelWarning, product_in_force }
 import ./patterns { Limits, Pattern, Point }
 import ./printed { PrintedReport }
 import ./trials { MixedTrial, Row, Trial, decimal }
 
-const baseline = "--baseline 2027-01-04T00:00..2027-01-04T00:19"
-
-fn with_tool(scene: fn()) { scenarios.run(main, autostart: false, scene) }
-
-// A file with a sample for each minute. A semicolon parts the rows of one sample.
-fn file_of(columns: Str, samples: [Str]) -> Text {
-  var text = "time,{columns}\n"
-  for at, sample in samples {
-    for row in sample.split(';') { text.add("{minute(at)},{row}\n") }
-  }
-
-  text
-}
-
-fn weights(later: [Str]) -> Text { file_of("value", alternating("10"[..], "11"[..]) + later) }
-
-// The report of a run that has to succeed.
-fn run_report(options: Str, input: Str) -> PrintedReport {
-  result = run_command("- {options}", input: input)
-  expect result.exit_code == 0
-  PrintedReport(result.stdout)
-}
-
-fn refused_with(message: Str) -> CommandResult {
-  CommandResult { exit_code: 1, stderr: "spc: {message}\n" }
-}
+pub fn with_tool(scene: fn()) { scenarios.run(main, autostart: false, scene) }
 
 test "ordinary variation raises no warning" with scenarios {
   with_tool(() => {
@@ -148,18 +127,6 @@ test "a warning about a count says how much was inspected" with scenarios {
         line 22  2027-01-04T00:20  50 of 100
 
       """)
-  })
-}
-
-// The limits in these files were checked by hand. test/run.sh has the individuals chart's output.
-const golden = embed "golden/"
-
-// The command succeeds, and its whole output is the file of that name.
-fn check_golden(name: Str, input: Str, options: Str) {
-  (_, expected) = golden.first_where(file => file.0 == name) else panic("there's no {name}")
-  with_tool(() => {
-    expect run_command("- {options}", input: input)
-      == CommandResult { exit_code: 0, stdout: expected.utf8_lossy() }
   })
 }
 
@@ -535,15 +502,6 @@ test "a wrong command line or a missing file exits with 2" with scenarios {
   })
 }
 
-fn baseline_for(name: Str, first: Int, last: Int) -> Text {
-  "--baseline {name}={minute(first)}..{minute(last)}"
-}
-
-fn change_to(name: Str, at: Int) -> Text { "--change {name}={minute(at)}" }
-
-fn small_packs() -> List<Str> { alternating("500"[..], "501"[..]) }
-fn large_packs() -> List<Str> { alternating("749"[..], "751"[..]) }
-
 test "a product that comes back gets its old limits, and its runs start afresh" with scenarios {
   samples =
     small_packs() + ["501"; 4] + large_packs() + ["744", "750"] + ["501"; 5] + ["500", "497"]
@@ -722,8 +680,6 @@ test "each name gets what a file of just its readings gets" (chart: Chart, seed:
     expect run_command("- {mixed.options()}", input: mixed.file()) == split_by_hand(mixed)
   })
 }
-
-fn since(at: Int) -> Text { "--since {minute(at)}" }
 
 // There's a high outlier at minute 20, and a low one at 26.
 fn two_outliers() -> Text {
@@ -977,9 +933,6 @@ test "other quoted cells are read, even over several lines" with scenarios {
   })
 }
 
-const baseline_caution =
-  "Caution: the baseline has warnings of its own, so its limits may not be trustworthy"
-
 fn size_caution(samples: Str) -> Text {
   "Caution: a high outlier is impossible in {samples}, with so few units inspected"
 }
@@ -1068,8 +1021,6 @@ test "a sample that would be just on its limit is too small, and a larger one is
       == [[size_caution("2 samples")]]
   })
 }
-
-const one_unit = "Each row counts as one unit, since no column is named inspected"
 
 test "a column that's named a little differently isn't ignored without a word" with scenarios {
   input = file_of("defects,units inspected", List.filled(20, "5,100"[..]) + ["9,10"])

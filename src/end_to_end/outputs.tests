@@ -1,0 +1,32 @@
+// Runs the command, and says what to expect of it.
+import server/scenarios { CommandResult, run_command }
+import ../main { with_tool }
+import ../printed { PrintedReport }
+
+// The report of a run that has to succeed.
+pub fn run_report(options: Str, input: Str) -> PrintedReport {
+  result = run_command("- {options}", input: input)
+  expect result.exit_code == 0
+  PrintedReport(result.stdout)
+}
+
+pub fn refused_with(message: Str) -> CommandResult {
+  CommandResult { exit_code: 1, stderr: "spc: {message}\n" }
+}
+
+// The limits in these files were checked by hand. test/run.sh has the individuals chart's output.
+const golden = embed "golden/"
+
+// The command succeeds, and its whole output is the file of that name.
+pub fn check_golden(name: Str, input: Str, options: Str) {
+  (_, expected) = golden.first_where(file => file.0 == name) else panic("there's no {name}")
+  with_tool(() => {
+    expect run_command("- {options}", input: input)
+      == CommandResult { exit_code: 0, stdout: expected.utf8_lossy() }
+  })
+}
+
+pub const baseline_caution =
+  "Caution: the baseline has warnings of its own, so its limits may not be trustworthy"
+
+pub const one_unit = "Each row counts as one unit, since no column is named inspected"
