@@ -3,15 +3,19 @@ import random
 import server/scenarios { CommandResult, run_command }
 import ./charts { Chart }
 import ./drawing { legend }
+import ./helpers { alternating, minute }
+import ./model { Model }
+import ./printed { PrintedReport }
+import ./trials { MixedTrial, Row, Trial, decimal }
 import ./end_to_end/inputs {
   baseline, baseline_for, change_to, file_of, large_packs, since, small_packs, weights,
 }
-import ./end_to_end/outputs { baseline_caution, check_golden, one_unit, refused_with, run_report }
-import ./helpers { alternating, minute }
-import ./model { Model, ModelPanel, ModelWarning, product_in_force }
-import ./patterns { Limits, Pattern, Point }
-import ./printed { PrintedReport }
-import ./trials { MixedTrial, Row, Trial, decimal }
+import ./end_to_end/outline_model { expected_outline, outline }
+import ./end_to_end/outputs {
+  baseline_caution, check_golden, ending, one_unit, refused_with, run_report,
+}
+import ./end_to_end/products_model { split_by_hand }
+import ./end_to_end/since_model { cut_by_hand }
 
 pub fn with_tool(scene: fn()) { scenarios.run(main, autostart: false, scene) }
 
@@ -232,90 +236,6 @@ test "each warning is printed once, with its start and just its readings" (chart
     expect section.heading.filter(line => line.starts_with("Caution: "))
       == if has_own_warning { [baseline_caution] } else { [] }
   })
-}
-
-// A drawn panel's dividers, and each row's time, marks and notes.
-fn outline(rows: [Text], has_columns: Bool) -> List<Text> {
-  strip_start = rows.filter_map(row => row.find_bytes(" -----"))[0] + 1
-  rows.map(row => {
-    padded = row.pad_end(strip_start + 41)
-    var marks = ""
-    for column, cell in padded[strip_start..strip_start + 41].bytes {
-      if " -:|<>".has(cell) { continue }
-      marks.add(if has_columns { " {Char(cell)}@{column}" } else { "{Char(cell)}" })
-    }
-
-    "{padded.cut(' ').0} {marks} {padded[strip_start + 41..]}".words().list().join(" ")
-  })
-}
-
-fn mark_among(found: [Pattern]) -> Str {
-  if found.has(:high_outlier) or found.has(:low_outlier) { return "X" }
-  if found.has(:fall) { return "F" }
-  if found.has(:climb) { return "C" }
-  if found.is_empty() { "o" } else { "S" }
-}
-
-// An individuals chart has its center in column 20, and its limits in 8 and 32, of 0 to 40.
-fn column_of(value: F64, limits: Limits) -> Int {
-  offset = 12.0 * (value - limits.center) / (limits.upper - limits.center)
-  least = if offset.abs() > 12.0 { 13 } else if offset.abs() > 1e-6 { 1 } else { 0 }
-  distance = max(offset.abs().round().to_int_clamped(0, 21), least)
-  if offset < 0.0 { 20 - distance } else { 20 + distance }
-}
-
-// The mean has the mark of its runs, and an X at each outlier's farthest reading goes over it.
-fn marks_with_columns(point: Point, around: [ModelWarning]) -> Text {
-  runs = around.map(each => each.pattern).filter(each => each is not :high_outlier | :low_outlier)
-  var marks: List<(Str, F64)> = [(mark_among(runs), point.value)]
-  for warning in around {
-    values = warning.rows.map(row => F64(row.value) / 10.0).sorted()
-    if warning.pattern is :high_outlier { marks.push(("X", values[values.size - 1])) }
-    if warning.pattern is :low_outlier { marks.push(("X", values[0])) }
-  }
-
-  var cells = List.filled(41, ""[..])
-  for (mark, value) in marks {
-    match column_of(value, point.limits) {
-      -1 => (cells[0], cells[1]) = ("", mark)
-      41 => (cells[39], cells[40]) = (mark, "")
-      column => cells[column] = mark
-    }
-  }
-
-  List.filled_by(41, at => "{cells[at]}@{at}").filter(cell => not cell.starts_with("@")).join(" ")
-}
-
-fn expected_outline(
-  trial: Trial,
-  minutes: [Int],
-  panel: ModelPanel,
-  has_columns: Bool,
-) -> List<Text> {
-  in_baseline = minutes.filter(now => trial.first <= now <= trial.last)
-  var rows = List<Text>()
-  for at, now in minutes {
-    if at > 0 and trial.changes.any(change => minutes[at - 1] < change <= now) {
-      rows.push("process change")
-    }
-
-    if now == in_baseline.first() { rows.push("baseline begins") }
-    around = panel.warnings.filter(warning => warning.start <= at < warning.end)
-    mark: Text = match panel.points[at] {
-      none => ""
-      some(point) if has_columns => marks_with_columns(point, around)
-      some(_) => mark_among(around.map(each => each.pattern))
-    }
-
-    notes = around.filter(warning => warning.start == at).map(warning => {
-      "{warning.pattern.title}{if warning.end > at + 1 { " begins" } else { "" }}"
-    })
-
-    rows.push("{minute(now)} {mark} {notes.join(", ")}".trim_end())
-    if now == in_baseline.last() { rows.push("baseline ends") }
-  }
-
-  rows
 }
 
 test "each warning's points are marked, with where it began" (chart: Chart, seed: u64)
@@ -621,58 +541,6 @@ test "the help has the named forms" with scenarios {
   with_tool(() => { expect run_command("--help").stdout.contains(form) })
 }
 
-// Charts just these rows, with no names. The others are left blank, so that no line's number moves.
-fn run_alone(mixed: MixedTrial, rows: [Row], first: Int, last: Int) -> CommandResult {
-  alone = Trial { kind: mixed.kind, rows, first, last, changes: mixed.changes.map(each => each.0) }
-  written = alone.file().lines().map(line => "{line}")
-  var lines = [written[0]] + List.filled(mixed.rows.size, "")
-  for at, row in rows { lines[row.line - 1] = written[at + 1] }
-  run_command("- {alone.options()}", input: lines.join("\n"))
-}
-
-// Puts the report together from a run for each product, as a supervisor would have to by hand.
-fn split_by_hand(mixed: MixedTrial) -> CommandResult {
-  var text = "", warnings = List<Text>(), unjudged = 0
-  for product, period in mixed.baselines {
-    text.add("== p{product} ==\n")
-    rows = mixed.rows.filter(row => product_in_force(mixed, row.minute) == product)
-    (first, last) = period else {
-      samples = Set.of(rows.map(row => row.minute)).size
-      text.add("Not judged: {rows.size} readings in {samples} samples\n\n")
-      unjudged += samples
-      continue
-    }
-
-    result = run_alone(mixed, rows, first, last)
-    if result.exit_code != 0 {
-      return refused_with("p{product}: {result.stderr.trim_prefix("spc: ").trim_end()}")
-    }
-
-    (chart, some(list)) = result.stdout.cut_text(legend) else panic("a report has a key")
-    others = mixed.changes.filter(change => product_in_force(mixed, change.0) != product)
-    left_out = others.map(change => "Process change: {minute(change.0)}")
-    for line in chart.lines() {
-      if not left_out.has(line) { text.add("{line}\n") }
-    }
-
-    for entry in list.trim().split_text("\n\n")[1..] {
-      warnings.push("p{product}: {entry[entry.find_or_end(' ') + 1..]}")
-    }
-  }
-
-  warnings.sort_by(warning => warning.cut('\n').0.cut_text("began at ").1 else "")
-  CommandResult { exit_code: 0, stdout: text + ending(warnings, unjudged) }
-}
-
-// What follows a report's sections.
-fn ending(warnings: [Text], unjudged: Int) -> Text {
-  count = if warnings.is_empty() { "No warnings" } else { warnings.size.with_noun("warning") }
-  note = if unjudged == 0 { "" } else { " ({unjudged.with_noun("sample")} not judged)" }
-  var text = "{legend}\n\n{count}{note}\n"
-  for at, warning in warnings { text.add("\n{at + 1}. {warning}\n") }
-  text
-}
-
 test "each name gets what a file of just its readings gets" (chart: Chart, seed: u64)
     with scenarios {
   mixed = MixedTrial(chart, seed)
@@ -828,61 +696,6 @@ test "the rows that remain keep the full report's column widths" with scenarios 
     expect run_command("- {baseline} {since(21)}", input: input).stdout
       .contains("\n2027-01-04T00:21          11.00         :           | o         :\n")
   })
-}
-
-fn is_row(line: Str) -> Bool { line.starts_with("2027-") }
-
-// The time that a section's line stays or goes with, or none if it always stays.
-fn time_of_line(lines: [Str], at: Int) -> Text? {
-  line = lines[at]
-  if line.strip_prefix("Process change: ") is some(time) { return time }
-  row = if line.ends_with("- process change") or line.ends_with("- baseline begins") {
-    lines[at..].first_where(below => is_row(below)) else panic("this divider has a row below it")
-  } else if line.ends_with("- baseline ends") {
-    lines[at - 1]
-  } else {
-    line
-  }
-
-  if not is_row(row) { return none }
-  row.cut(' ').0
-}
-
-// Strikes what's earlier out of the full report. A trial's times are in order as text.
-fn cut_by_hand(mixed: MixedTrial, full: CommandResult, start: Int) -> CommandResult {
-  if full.exit_code != 0 { return full }
-  (charts, some(list)) = full.stdout.cut_text(legend) else panic("a report has a key")
-  handover = "{minute(start)}"
-  var text = "Since {handover}\n\n", unjudged = 0
-  for product, section in charts.split_text("== p")[1..] {
-    text.add("== p{product} ==\n")
-    rows = mixed.rows.filter(row => {
-      row.minute >= start and product_in_force(mixed, row.minute) == product
-    })
-
-    if mixed.baselines[product] is none {
-      samples = Set.of(rows.map(row => row.minute)).size
-      text.add("Not judged: {rows.size.with_noun("reading")} in {samples.with_noun("sample")}\n\n")
-      unjudged += samples
-    } else if rows.is_empty() {
-      text.add("No samples to show\n\n")
-    } else {
-      lines = section.lines()[1..]
-      for at, line in lines {
-        if time_of_line(lines, at) is some(time) and time < handover { continue }
-        text.add("{line}\n")
-      }
-    }
-  }
-
-  var warnings = List<Text>()
-  for entry in list.trim().split_text("\n\n")[1..] {
-    if entry.words().any(word => word.starts_with("2027-") and word >= handover) {
-      warnings.push(entry[entry.find_or_end(' ') + 1..])
-    }
-  }
-
-  CommandResult { exit_code: 0, stdout: text + ending(warnings, unjudged) }
 }
 
 test "--since gives the full report without what's earlier, or the same refusal" (

@@ -1,5 +1,6 @@
 // Runs the command, and says what to expect of it.
 import server/scenarios { CommandResult, run_command }
+import ../drawing { legend }
 import ../main { with_tool }
 import ../printed { PrintedReport }
 
@@ -30,3 +31,12 @@ pub const baseline_caution =
   "Caution: the baseline has warnings of its own, so its limits may not be trustworthy"
 
 pub const one_unit = "Each row counts as one unit, since no column is named inspected"
+
+// What follows a report's sections.
+pub fn ending(warnings: [Text], unjudged: Int) -> Text {
+  count = if warnings.is_empty() { "No warnings" } else { warnings.size.with_noun("warning") }
+  note = if unjudged == 0 { "" } else { " ({unjudged.with_noun("sample")} not judged)" }
+  var text = "{legend}\n\n{count}{note}\n"
+  for at, warning in warnings { text.add("\n{at + 1}. {warning}\n") }
+  text
+}
