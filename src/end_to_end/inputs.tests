@@ -16,6 +16,11 @@ pub fn weights(later: [Str]) -> Text { file_of("value", alternating("10"[..], "1
 pub fn small_packs() -> List<Str> { alternating("500"[..], "501"[..]) }
 pub fn large_packs() -> List<Str> { alternating("749"[..], "751"[..]) }
 
+// There's a high outlier at minute 20, and a low one at 26.
+pub fn two_outliers() -> Text {
+  file_of("value", small_packs() + ["505", "502", "500", "501", "500", "499", "497", "500"])
+}
+
 pub const baseline = "--baseline 2027-01-04T00:00..2027-01-04T00:19"
 
 pub fn baseline_for(name: Str, first: Int, last: Int) -> Text {
