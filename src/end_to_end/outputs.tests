@@ -3,12 +3,21 @@ import server/scenarios { CommandResult, run_command }
 import ../drawing { legend }
 import ../main { with_tool }
 import ../printed { PrintedReport }
+import ./inputs { baseline_for, file_of, large_packs, small_packs }
 
 // The report of a run that has to succeed.
 pub fn run_report(options: Str, input: Str) -> PrintedReport {
   result = run_command("- {options}", input: input)
   expect result.exit_code == 0
   PrintedReport(result.stdout)
+}
+
+// Twenty 500g packs and then twenty 750g ones, with a baseline for each name.
+pub fn run_on_packs(changes: Str) -> CommandResult {
+  run_command(
+    "- {baseline_for("500g", 0, 39)} {baseline_for("750g", 0, 39)} {changes}",
+    input: file_of("value", small_packs() + large_packs()),
+  )
 }
 
 pub fn refused_with(message: Str) -> CommandResult {
