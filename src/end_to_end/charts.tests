@@ -1,9 +1,9 @@
 // Each chart's whole output, and its headings.
-import server/scenarios { run_command }
-import ../helpers { alternating }
+import server/scenarios { run_command, write_file }
+import ../helpers { alternating, minute }
 import ../main { with_tool }
 import ./inputs { baseline, file_of, weights }
-import ./outputs { check_golden, run_report }
+import ./outputs { check_golden, golden_result, run_report }
 
 test "the whole output of an X-bar and S chart" with scenarios {
   samples = alternating("9;10;11"[..], "10;11;12"[..]) + ["13;14", "5;10;15", "10"]
@@ -36,6 +36,34 @@ test "the whole output of a c chart" with scenarios {
 test "the whole output of a u chart" with scenarios {
   samples = alternating("6,1"[..], "34,9"[..]) + ["11,1", "20,2;10,0.5", "0,9"]
   check_golden("u.txt", file_of("defects,inspected", samples), baseline)
+}
+
+test "a u chart's outlier lists each row of its sample" with scenarios {
+  samples = alternating("6,1"[..], "34,9"[..]) + ["10,1", "20,2;10,0.5", "9,9"]
+  check_golden("u-split-sample.txt", file_of("defects,inspected", samples), baseline)
+}
+
+test "a single reading on an X-bar chart has wider limits, and no deviation" with scenarios {
+  samples = alternating("9;10;11"[..], "10;11;12"[..]) + ["5;10;15", "13", "13;14"]
+  check_golden("means-single-reading.txt", file_of("value", samples), baseline)
+}
+
+test "a log with dates alone has a sample for each day" with scenarios {
+  var input = "time,value\n"
+  for at, value in alternating("10"[..], "11"[..]) + ["13.16"] {
+    input.add("2027-01-{(at + 1).zero_pad(2)},{value}\n")
+  }
+
+  check_golden("daily.txt", input, "--baseline 2027-01-01..2027-01-20")
+}
+
+test "a named file is charted, with its rows and columns in any order" with scenarios {
+  var export = "Note,VALUE,note,Time\r\n"
+  for at, value in reverse alternating(10, 11) + [16] { export.add("a,{value},b,{minute(at)}\r\n") }
+  with_tool(() => {
+    write_file("logs/line 2.csv", export)
+    expect run_command("'logs/line 2.csv' {baseline}") == golden_result("export.txt")
+  })
 }
 
 test "a heading goes by the baseline's median size, or the larger of the middle two"

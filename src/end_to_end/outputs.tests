@@ -28,11 +28,14 @@ pub fn refused_with(message: Str) -> CommandResult {
 const golden = embed "golden/"
 
 // The command succeeds, and its whole output is the file of that name.
-pub fn check_golden(name: Str, input: Str, options: Str) {
+pub fn golden_result(name: Str) -> CommandResult {
   (_, expected) = golden.first_where(file => file.0 == name) else panic("there's no {name}")
+  CommandResult { exit_code: 0, stdout: expected.utf8_lossy() }
+}
+
+pub fn check_golden(name: Str, input: Str, options: Str) {
   with_tool(() => {
-    expect run_command("- {options}", input: input)
-      == CommandResult { exit_code: 0, stdout: expected.utf8_lossy() }
+    expect run_command("- {options}", input: input) == golden_result(name)
   })
 }
 

@@ -2,7 +2,7 @@
 import server/scenarios { run_command }
 import ../helpers { alternating, minute }
 import ../main { with_tool }
-import ./inputs { baseline, change_to, file_of, weights }
+import ./inputs { baseline, baseline_for, change_to, file_of, weights }
 import ./outputs { refused_with, run_on_packs }
 
 test "data that can't be charted is refused" with scenarios {
@@ -67,6 +67,17 @@ test "times with and without an offset aren't mixed" with scenarios {
   with_tool(() => {
     expect run_command("- {baseline}", input: weights([]) + "2027-01-04T01:00Z,10\n") == mixed
     expect run_command("- {baseline} --change 2027-01-04T01:00Z", input: weights([])) == mixed
+  })
+}
+
+test "an offset among samples that aren't judged is refused before a short baseline"
+    with scenarios {
+  options = "{baseline_for("a", 0, 19)} --baseline b=none {change_to("b", 2)}"
+  input = file_of("value", ["10", "11"]) + "{minute(2)}Z,12\n"
+  with_tool(() => {
+    expect run_command("- {options}", input: input) == refused_with(
+      "{minute(2)}Z and {minute(0)} can't be compared: give every time a UTC offset, or none"
+    )
   })
 }
 

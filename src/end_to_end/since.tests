@@ -138,6 +138,19 @@ test "--since has a UTC offset just if the other times do" with scenarios {
   })
 }
 
+test "--since tells the two hours apart when the clocks go back" with scenarios {
+  var input = "time,value\n"
+  for at, value in alternating(10, 11) + [14, 12, 10, 7, 9] {
+    // A reading is taken every quarter of an hour from 21:45, and 03:00 becomes 02:00.
+    (quarter, offset) = if at < 21 { (87 + at, "+02:00") } else { (83 + at, "+01:00") }
+    clock = "{(quarter / 4 % 24).zero_pad(2)}:{(quarter % 4 * 15).zero_pad(2)}"
+    input.add("2027-10-{30 + quarter / 96}T{clock}{offset},{value}\n")
+  }
+
+  period = "2027-10-30T21:45+02:00..2027-10-31T02:30+02:00"
+  check_golden("clocks-go-back.txt", input, "--baseline {period} --since 2027-10-31T02:00+01:00")
+}
+
 test "--since gives the full report without what's earlier, or the same refusal" (
   chart: Chart,
   seed: u64,

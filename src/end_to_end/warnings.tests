@@ -8,7 +8,7 @@ import ../readings { Kind }
 import ../trials { Row, Trial, decimal }
 import ./inputs { baseline, file_of, weights }
 import ./outline_model { expected_outline, outline }
-import ./outputs { baseline_caution, run_report }
+import ./outputs { baseline_caution, check_golden, run_report }
 
 test "ordinary variation raises no warning" with scenarios {
   with_tool(() => {
@@ -133,6 +133,13 @@ test "a declared change ends a shift" with scenarios {
       .contains("sustained shift down, began at 2027-01-04T00:20\n  12 points in a row are below")
     expect run_command("- {baseline} {changes}", input: input).stdout.ends_with("No warnings\n")
   })
+}
+
+test "a climb and a fall may share a point, and a change ends a climb" with scenarios {
+  before = "9 9.6 10.1 10.7 11.2 11.8 11.3 10.8 10.2 9.7 9.1 9.4 9.9"
+  after = "10.9 11.4 11.9 11.4 10.9 10.9 10.2 9.6"
+  input = weights(before.words().list() + after.words().list())
+  check_golden("climb-and-fall.txt", input, "{baseline} --change {minute(33)}")
 }
 
 // A baseline with 6 defects in 20 samples, and then these.
