@@ -19,6 +19,7 @@ pub data Analysis {
   panels: List<Panel>,
 }
 
+// The times have to be on one clock, which `sections.judge` checks for the whole file.
 pub fn analyze(dataset: Dataset, period: Period, changes: [Time]) -> Analysis {
   // The standard is fitted once, to the period's readings, and every panel is judged by it.
   claim Standard.fit.calls.size <= 1
@@ -87,19 +88,14 @@ pub fn analyze(dataset: Dataset, period: Period, changes: [Time]) -> Analysis {
     }
   }
 
-  // Mixed clocks and a short baseline are refused. Anything else is charted, if it can be fitted.
-  claim if not is_on_one_clock(dataset.readings, period, changes) {
-    fails MixedClocks
-  } else if samples_during(dataset.readings, period).size < 20 {
+  // A short baseline is refused. Anything else is charted, if it can be fitted.
+  claim if samples_during(dataset.readings, period).size < 20 {
     fails TooFewSamples
   } else {
     succeeds or Standard.fit failed _
   }
 
   Dataset { kind, readings, assumes_units } = dataset
-  for change in changes { check_clock(change, period) }
-  for reading in readings { check_clock(reading.time, period) }
-
   baseline = Baseline.select(readings, period)
   standard = Standard.fit(kind, baseline, changes)
   samples = group(readings)
@@ -133,23 +129,4 @@ pub fn Analysis.has_warning_within_baseline(self) -> Bool {
 pub fn Analysis.too_small_count(self) -> Int {
   if @standard.chart is not :np | :p { return 0 }
   @samples.count(sample => @standard.per <= @standard.limits(:level, sample.units()).upper)
-}
-
-pub data MixedClocks { one: Time, other: Time }
-
-pub MixedClocks is Shown {
-  fn text(self) -> Text {
-    "{@one} and {@other} can't be compared: give every time a UTC offset, or none"
-  }
-}
-
-spec fn is_on_one_clock(readings: [Reading], period: Period, changes: [Time]) -> Bool {
-  (every change in changes { change.has_offset == period.first.has_offset })
-    and every reading in readings { reading.time.has_offset == period.first.has_offset }
-}
-
-pub fn check_clock(time: Time, period: Period) {
-  if time.has_offset != period.first.has_offset {
-    fail MixedClocks { one: time, other: period.first }
-  }
 }

@@ -1,10 +1,11 @@
 // Shares a file's readings out among the products, and analyzes each one's by themselves.
-import ./analysis { Analysis, MixedClocks, analyze, check_clock }
+import ./analysis { Analysis, analyze }
+import ./clocks { MixedClocks, check_clocks, is_on_one_clock }
 import ./products { Product }
 import ./readings { Dataset, Reading }
 import ./samples { Sample, group }
 import ./schedule { Schedule }
-import ./times { Period, Time }
+import ./times { Time }
 
 pub type Outcome = judged(Analysis) | not_judged(List<Sample>)
 
@@ -41,7 +42,9 @@ pub fn judge(dataset: Dataset, schedule: Schedule, since: Time?) -> List<Section
   // Each reading and each change has its product looked up once, however many products there are.
   claim Schedule.product_at.calls.size <= dataset.readings.size + schedule.changes.size
 
+  // This comes first, since times that can't be compared could put a sample under the wrong name.
   check_clocks(dataset.readings, schedule, since)
+
   changes = schedule.changes.map(change => change.time)
   own_changes = share_out_changes(changes, schedule)
   var sections = List<Section>()
@@ -118,26 +121,4 @@ fn share_out_changes(changes: [Time], schedule: Schedule) -> List<List<Time>> {
   }
 
   shares
-}
-
-spec fn is_on_one_clock(readings: [Reading], schedule: Schedule, since: Time?) -> Bool {
-  any has_offset: Bool {
-    (every product in schedule.products {
-      if product.period is some(period) { period.first.has_offset == has_offset }
-    })
-      and (every change in schedule.changes { change.time.has_offset == has_offset })
-      and (if since is some(start) { start.has_offset == has_offset })
-      and every reading in readings { reading.time.has_offset == has_offset }
-  }
-}
-
-// This comes first, since times that can't be compared could put a sample under the wrong name.
-fn check_clocks(readings: [Reading], schedule: Schedule, since: Time?) {
-  claim succeeds == is_on_one_clock(readings, schedule, since)
-
-  periods = schedule.products.filter_map(product => product.period)
-  for period in periods { check_clock(period.first, periods[0]) }
-  for change in schedule.changes { check_clock(change.time, periods[0]) }
-  for reading in readings { check_clock(reading.time, periods[0]) }
-  if since is some(start) { check_clock(start, periods[0]) }
 }
