@@ -2,7 +2,7 @@
 import ./analysis { Analysis, analyze }
 import ./clocks { MixedClocks, check_clocks, is_on_one_clock }
 import ./products { Product }
-import ./readings { Dataset, Reading }
+import ./readings { Dataset }
 import ./samples { Sample, group }
 import ./schedule { Schedule }
 import ./times { Time }
@@ -46,9 +46,9 @@ pub fn judge(dataset: Dataset, schedule: Schedule, since: Time?) -> List<Section
   check_clocks(dataset.readings, schedule, since)
 
   changes = schedule.changes.map(change => change.time)
-  own_changes = share_out_changes(changes, schedule)
+  own_changes = share_out(changes, change => change.moment, schedule)
   var sections = List<Section>()
-  for at, readings in take share_out(dataset.readings, schedule) {
+  for at, readings in take share_out(dataset.readings, reading => reading.time.moment, schedule) {
     Product { name, period } = schedule.products[at]
     outcome: Outcome = if period is some(during) {
       own = Dataset { kind: dataset.kind, readings, assumes_units: dataset.assumes_units }
@@ -65,12 +65,38 @@ pub fn judge(dataset: Dataset, schedule: Schedule, since: Time?) -> List<Section
   sections
 }
 
+// Gives each item to the product that's in force at its moment.
+fn share_out<T: Copy>(items: [T], moment_of: fn(T) -> Moment, schedule: Schedule) -> List<List<T>> {
+  claim result.size == schedule.products.size
+  claim every at, share in result { identical(share, share_of(at, items, moment_of, schedule)) }
+
+  var shares = List.filled(schedule.products.size, List<T>())
+  for done, item in items {
+    invariant every at, share in shares {
+      identical(share, share_of(at, items[..done], moment_of, schedule))
+    }
+
+    shares[schedule.product_at(moment_of(item))].push(item)
+  }
+
+  shares
+}
+
+spec fn share_of<T: Exact>(
+  at: Int,
+  items: [T],
+  moment_of: fn(T) -> Moment,
+  schedule: Schedule,
+) -> [T] {
+  items.filter(item => schedule.product_at(moment_of(item)) == at)
+}
+
 spec fn is_section_for(section: Section, at: Int, dataset: Dataset, schedule: Schedule) -> Bool {
-  own = readings_of(at, dataset.readings, schedule)
+  own = share_of(at, dataset.readings, reading => reading.time.moment, schedule)
   changes = schedule.changes.map(change => change.time)
   0 <= at < schedule.products.size
     and section.name == schedule.products[at].name
-    and section.changes == changes_of(at, changes, schedule)
+    and section.changes == share_of(at, changes, change => change.moment, schedule)
     and match section.outcome {
       :not_judged(samples) =>
         schedule.products[at].period is none and identical(samples, group(own))
@@ -83,42 +109,4 @@ spec fn is_section_for(section: Section, at: Int, dataset: Dataset, schedule: Sc
           and declared == changes
       }
     }
-}
-
-spec fn readings_of(at: Int, readings: [Reading], schedule: Schedule) -> [Reading] {
-  readings.filter(reading => schedule.product_at(reading.time.moment) == at)
-}
-
-fn share_out(readings: [Reading], schedule: Schedule) -> List<List<Reading>> {
-  claim result.size == schedule.products.size
-  claim every at, share in result { identical(share, readings_of(at, readings, schedule)) }
-
-  var shares = List.filled(schedule.products.size, List<Reading>())
-  for done, reading in readings {
-    invariant every at, share in shares {
-      identical(share, readings_of(at, readings[..done], schedule))
-    }
-
-    shares[schedule.product_at(reading.time.moment)].push(reading)
-  }
-
-  shares
-}
-
-spec fn changes_of(at: Int, changes: [Time], schedule: Schedule) -> [Time] {
-  changes.filter(change => schedule.product_at(change.moment) == at)
-}
-
-fn share_out_changes(changes: [Time], schedule: Schedule) -> List<List<Time>> {
-  claim result.size == schedule.products.size
-  claim every at, share in result { share == changes_of(at, changes, schedule) }
-
-  var shares = List.filled(schedule.products.size, List<Time>())
-  for done, change in changes {
-    invariant every at, share in shares { share == changes_of(at, changes[..done], schedule) }
-
-    shares[schedule.product_at(change.moment)].push(change)
-  }
-
-  shares
 }
