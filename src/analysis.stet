@@ -12,7 +12,6 @@ import ./times { Period, Time }
 
 pub data Analysis {
   kind: Kind,
-  assumes_units: Bool,
   samples: List<Sample>,
   baseline: Baseline,
   standard: Standard,
@@ -40,7 +39,6 @@ pub fn analyze(dataset: Dataset, period: Period, changes: [Time]) -> Analysis {
   claim if succeeds {
     (last Standard.fit returned fitted and identical(result.standard, fitted))
       and result.kind == dataset.kind
-      and result.assumes_units == dataset.assumes_units
       and identical(result.samples, group(dataset.readings))
       and identical(result.baseline.samples, samples_during(dataset.readings, period))
   }
@@ -95,7 +93,7 @@ pub fn analyze(dataset: Dataset, period: Period, changes: [Time]) -> Analysis {
     succeeds or Standard.fit failed _
   }
 
-  Dataset { kind, readings, assumes_units } = dataset
+  Dataset { kind, readings } = dataset
   baseline = Baseline.select(readings, period)
   standard = Standard.fit(kind, baseline, changes)
   samples = group(readings)
@@ -104,7 +102,7 @@ pub fn analyze(dataset: Dataset, period: Period, changes: [Time]) -> Analysis {
     panels.push(Panel(standard, spread, samples, changes))
   }
 
-  Analysis { kind, assumes_units, samples, baseline, standard, panels }
+  Analysis { kind, samples, baseline, standard, panels }
 }
 
 // Whether the baseline's own points make a pattern, which suggests that things didn't run well.

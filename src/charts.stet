@@ -15,12 +15,12 @@ pub table Chart | title: Str                                        | plots: Str
 }
 
 table chart_for(kind: Kind, is_grouped: Bool, has_one_size: Bool) -> Chart {
-  :measurements | false | _     => :individuals
-  :measurements | true  | _     => :means
-  :defectives   | _     | true  => :np
-  :defectives   | _     | false => :p
-  :defects      | _     | true  => :c
-  :defects      | _     | false => :u
+  :measurements                | false | _     => :individuals
+  :measurements                | true  | _     => :means
+  :defectives                  | _     | true  => :np
+  :defectives                  | _     | false => :p
+  :defects or :defects_per_row | _     | true  => :c
+  :defects or :defects_per_row | _     | false => :u
 }
 
 pub fn choose(kind: Kind, baseline: Baseline) -> Chart {

@@ -21,7 +21,7 @@ pub fn Model.new(trial: Trial) -> Model {
     :measurements if baseline.count(group => group.size == 1) > baseline.size / 2 => :individuals
     :measurements => :means
     :defectives => if has_one_size { :np } else { :p }
-    :defects => if has_one_size { :c } else { :u }
+    :defects | :defects_per_row => if has_one_size { :c } else { :u }
   }
 
   var plots: List<(Measure, List<Point?>)> = [

@@ -4,11 +4,12 @@ import json
 import unicode
 import ./times { Time }
 
-// A file's kind is the name of the column that has its numbers.
-pub table Kind | column: Str {
-  measurements | "value"
-  defectives   | "defective"  // units that failed, out of those inspected
-  defects      | "defects"    // flaws, of which one unit may have many
+// What a file's numbers are, and the name of the column that has them.
+pub table Kind    | column: Str {
+  measurements    | "value"
+  defectives      | "defective"  // units that failed, out of those inspected
+  defects         | "defects"  // flaws in an amount inspected, of which one unit may have many
+  defects_per_row | "defects"  // flaws with no amount given, so that each row is taken for one unit
 }
 
 pub data Reading {
@@ -18,11 +19,7 @@ pub data Reading {
   units: F64,  // how much was inspected, which is 1 for a measurement
 }
 
-pub data Dataset {
-  kind: Kind,
-  readings: List<Reading>,
-  assumes_units: Bool = false,  // it's a file of defects that doesn't say how much was inspected
-}
+pub data Dataset { kind: Kind, readings: List<Reading> }
 
 // These ranges keep every total, rate and limit finite, and every count exact.
 const max_magnitude = 1e100
@@ -72,6 +69,13 @@ pub BadData is Shown {
 data Header { line: Size, names: List<Text> }
 data Row { header: read Header, line: Size, cells: [Text] }
 
+fn kind_of(header: Header) -> Kind {
+  defects: Kind = if header.names.has("inspected") { :defects } else { :defects_per_row }
+  [kind] = [Kind.measurements, :defectives, defects].filter(known => header.names.has(known.column))
+    else fail BadData.unclear_kind
+  kind
+}
+
 fn cell(row: Row, column: Str) -> Str {
   Header { line, names } = row.header
   at = names.find(column) else fail BadData.missing_column(column)
@@ -85,7 +89,7 @@ fn number_in(row: Row, column: Str, expected: Number) -> F64 {
   fail BadData.bad_cell(row.line, column, text, expected.description)
 }
 
-fn parse_row(row: Row, kind: Kind, assumes_units: Bool) -> Reading {
+fn parse_row(row: Row, kind: Kind) -> Reading {
   if row.cells.size != row.header.names.size {
     fail csv.ParseError { line: row.line, kind: :wrong_cell_count }
   }
@@ -97,8 +101,8 @@ fn parse_row(row: Row, kind: Kind, assumes_units: Bool) -> Reading {
   value = number_in(row, kind.column, if kind is :measurements { :measurement } else { :count })
   units = match kind {
     :defectives => number_in(row, "inspected", :unit_count)
-    :defects if not assumes_units => number_in(row, "inspected", :amount)
-    :defects | :measurements => 1.0
+    :defects => number_in(row, "inspected", :amount)
+    :defects_per_row | :measurements => 1.0
   }
 
   if kind is :defectives and value > units { fail BadData.too_many_defective(row.line) }
@@ -126,13 +130,12 @@ pub fn parse(bytes: [u8]) -> Dataset {
   if not next_row(edit rows) { fail BadData.missing_column("time") }
   header = Header { line: rows.line, names: rows.row.map(name => name.trim().lower_ascii()) }
   if not header.names.has("time") { fail BadData.missing_column("time") }
-  [kind] = Kind.all.filter(known => header.names.has(known.column)) else fail BadData.unclear_kind
-  assumes_units = kind is :defects and not header.names.has("inspected")
+  kind = kind_of(header)
 
   var readings = List<Reading>()
   while next_row(edit rows) {
-    readings.push(parse_row(Row { header, line: rows.line, cells: rows.row }, kind, assumes_units))
+    readings.push(parse_row(Row { header, line: rows.line, cells: rows.row }, kind))
   }
 
-  Dataset { kind, readings, assumes_units }
+  Dataset { kind, readings }
 }

@@ -8,7 +8,7 @@ fn outcome(file: [u8]) -> Text {
 test "the columns say what kind of data a file has" {
   expect outcome("time,value\n2027-01-04,-1.5\n") == "measurements: 2 2027-01-04 -1.5/1"
   expect outcome("time,defective,inspected\n2027-01-04,50,50") == "defectives: 2 2027-01-04 50/50"
-  expect outcome("time,defects\n2027-01-04,0\n") == "defects: 2 2027-01-04 0/1"
+  expect outcome("time,defects\n2027-01-04,0\n") == "defects_per_row: 2 2027-01-04 0/1"
   expect outcome("time,defects,inspected\n2027-01-04,7,2.5\n") == "defects: 2 2027-01-04 7/2.5"
 }
 

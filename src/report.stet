@@ -98,7 +98,7 @@ fn heading(analysis: Analysis, changes: [Time]) -> Text {
     text.add("with so few units inspected\n")
   }
 
-  if analysis.assumes_units {
+  if analysis.kind is :defects_per_row {
     text.add("Each row counts as one unit, since no column is named inspected\n")
   }
 
@@ -149,7 +149,7 @@ fn reading_row(kind: Kind, reading: Reading) -> List<Text> {
   amount = match kind {
     :defectives => "{reading.value} of {reading.units}"
     :defects if reading.units != 1.0 => "{reading.value} in {reading.units}"
-    :defects | :measurements => "{reading.value}"
+    :defects | :defects_per_row | :measurements => "{reading.value}"
   }
 
   ["", "line {reading.line}", "{reading.time}", amount]

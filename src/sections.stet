@@ -51,7 +51,7 @@ pub fn judge(dataset: Dataset, schedule: Schedule, since: Time?) -> List<Section
   for at, readings in take share_out(dataset.readings, reading => reading.time.moment, schedule) {
     Product { name, period } = schedule.products[at]
     outcome: Outcome = if period is some(during) {
-      own = Dataset { kind: dataset.kind, readings, assumes_units: dataset.assumes_units }
+      own = Dataset { kind: dataset.kind, readings }
       :judged(analyze(own, during, changes) catch e {
         fail RefusedBaseline { name, reason: "{e}" }
       })
@@ -103,7 +103,6 @@ spec fn is_section_for(section: Section, at: Int, dataset: Dataset, schedule: Sc
       :judged(analysis) => any analyze(analyzed, period, declared) returned made {
         identical(analysis, made)
           and analyzed.kind == dataset.kind
-          and analyzed.assumes_units == dataset.assumes_units
           and identical(analyzed.readings, own)
           and schedule.products[at].period == period
           and declared == changes

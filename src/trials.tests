@@ -119,7 +119,7 @@ fn rows_for(edit rng: random.Rng, chart: Chart, plan: Plan, at: Int) -> List<Row
   (value, units) = match kind {
     :measurements => (100 + level, 10)
     :defectives => (10 * (20 + level), 1000)
-    :defects => (10 * (16 + level), 1)
+    :defects | :defects_per_row => (10 * (16 + level), 1)
   }
 
   row = Row { line: 0, minute: at, value, units }
