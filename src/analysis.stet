@@ -1,6 +1,6 @@
 // Takes a file's readings through every step: baseline, standard, points and warnings.
 import ./baseline { Baseline, TooFewSamples, samples_during }
-import ./expected { amount_in, count_in }
+import ./expected { amount_in, count_in, is_enough }
 import ./panels {
   Panel, has_its_readings, is_on_one_side, is_plot_of, lists_just_outliers, misses_no_pattern,
 }
@@ -115,9 +115,9 @@ pub fn Analysis.has_warning_within_baseline(self) -> Bool {
     start = if panel.measure is :moving_range { first + 1 } else { first }
     panel.warnings.any(warning => {
       run = warning.run
-      (from, to) = (max(run.start, start), min(run.end, end))
-      to - from >= run.pattern.min_points
-        and @standard.is_borne_out(run.pattern, @samples[from..to])
+      inside = Run { ..run, start: max(run.start, start), end: min(run.end, end) }
+      inside.end - inside.start >= run.pattern.min_points
+        and is_enough(inside, @samples, @standard.rate)
     })
   })
 }

@@ -1,6 +1,7 @@
-// How many defects the baseline leads one to expect in other samples. Exactly 15 is enough, so the
-// arithmetic is exact, on the numbers as they were written.
+// Counts below the center are a shift only if the baseline leads one to expect at least 15 in them.
+// Exactly 15 is enough, so the arithmetic is exact, on the numbers as they were written.
 import big { Nat }
+import ./patterns { Run }
 import ./readings { Reading }
 import ./samples { Sample }
 
@@ -11,6 +12,18 @@ const amount_places = 116
 
 // So many defects, or defective units, in this amount inspected.
 pub data Rate { count: Nat, amount: Nat }
+
+// Whether the run's samples are enough to show its pattern. If defects are rare, most samples of a
+// steady line are below the center. Measurements have no rate.
+pub fn is_enough(run: Run, samples: [Sample], baseline: Rate?) -> Bool uses nothing {
+  require 0 <= run.start <= run.end <= samples.size
+
+  claim result == is_enough_spec(run, samples, baseline)
+
+  (:shift_down, some(rate)) = (run.pattern, baseline) else return true
+  amount = rate_in(samples[run.start..run.end]).amount
+  rate.count.mul(amount).compare(rate.amount.mul(Nat.from_u64(min_expected))) >= 0
+}
 
 pub fn rate_in(samples: [Sample]) -> Rate {
   claim result.count.value() == count_in(samples) and result.amount.value() == amount_in(samples)
@@ -32,13 +45,6 @@ pub fn rate_in(samples: [Sample]) -> Rate {
   Rate { count, amount }
 }
 
-// Whether so many were expected in these samples that finding few can't be put down to chance.
-pub fn Rate.expects_enough(self, samples: [Sample]) -> Bool {
-  claim result == @expects_15(samples)
-
-  @count.mul(rate_in(samples).amount).compare(@amount.mul(Nat.from_u64(min_expected))) >= 0
-}
-
 // The number, with its decimal point moved so many places to the right.
 fn exact(number: F64, places: u8) -> Nat {
   claim result.value() == shifted(number, places)
@@ -48,8 +54,12 @@ fn exact(number: F64, places: u8) -> Nat {
 }
 
 // Both sides are multiplied by the baseline's amount, so that nothing is rounded.
-pub spec fn Rate.expects_15(self, samples: [Sample]) -> Bool {
-  @count.value() * amount_in(samples) >= 15 * @amount.value()
+pub spec fn is_enough_spec(run: Run, samples: [Sample], baseline: Rate?) -> Bool {
+  0 <= run.start <= run.end <= samples.size and match (run.pattern, baseline) {
+    (:shift_down, some(rate)) =>
+      rate.count.value() * amount_in(samples[run.start..run.end]) >= 15 * rate.amount.value()
+    else => true
+  }
 }
 
 pub spec fn count_in(samples: [Sample]) -> Int {
@@ -75,10 +85,12 @@ spec fn shifted(number: F64, places: Int) -> Int {
 }
 
 // A run expects at least as much as any part of it.
-pub proof fn a_longer_run_expects_more(rate: Rate, samples: [Sample], start: Int, end: Int) {
-  require 0 <= start <= end <= samples.size, rate.expects_15(samples[start..end])
+pub proof fn a_longer_run_is_enough(span: Run, run: Run, samples: [Sample], baseline: Rate?) {
+  require is_enough_spec(span, samples, baseline), run.covers(span)
+  require 0 <= run.start, run.end <= samples.size
 
-  claim rate.expects_15(samples)
+  claim is_enough_spec(run, samples, baseline)
 
-  prove amount_in(samples) >= amount_in(samples[start..end])
+  whole = samples[run.start..run.end]
+  prove amount_in(whole) >= amount_in(whole[span.start - run.start..span.end - run.start])
 }

@@ -1,6 +1,6 @@
 // Plots one measure of every sample against the standard, and raises its warnings.
 import ./charts { Measure }
-import ./expected
+import ./expected { is_enough, is_enough_spec }
 import ./measures
 import ./patterns { Limits, Pattern, Point, Run, Slot, find_runs, is_as_named, is_whole_run }
 import ./readings { Reading }
@@ -30,21 +30,13 @@ spec fn needs_warning(measure: Measure, pattern: Pattern) -> Bool {
   measure is :level or pattern is :high_outlier | :low_outlier
 }
 
-// Counts below the center are a shift only if at least 15 were expected in them.
-spec fn is_enough(run: Run, standard: Standard, samples: [Sample]) -> Bool {
-  0 <= run.start <= run.end <= samples.size and match (run.pattern, standard.rate) {
-    (:shift_down, some(rate)) => rate.expects_15(samples[run.start..run.end])
-    else => true
-  }
-}
-
 // Wherever the points make a pattern, a warning of that name takes them all in.
 pub spec fn misses_no_pattern(panel: Panel, standard: Standard, samples: [Sample]) -> Bool {
   opaque
   every span: Run {
     if is_as_named(panel.slots, span)
         and needs_warning(panel.measure, span.pattern)
-        and is_enough(span, standard, samples) {
+        and is_enough_spec(span, samples, standard.rate) {
       any warning in panel.warnings { warning.run.covers(span) }
     }
   }
@@ -63,13 +55,13 @@ pub fn Panel.new(
 
   // There's a warning for every whole run that's enough, and for nothing else.
   claim every warning in result.warnings {
-    is_whole_run(result.slots, warning.run) and is_enough(warning.run, standard, samples)
+    is_whole_run(result.slots, warning.run) and is_enough_spec(warning.run, samples, standard.rate)
   }
 
   claim every run: Run {
     if is_watched(measure, run.pattern)
         and is_whole_run(result.slots, run)
-        and is_enough(run, standard, samples) {
+        and is_enough_spec(run, samples, standard.rate) {
       any warning in result.warnings { warning.run == run }
     }
   }
@@ -88,7 +80,8 @@ pub fn Panel.new(
   }
 
   slots = plot(standard, measure, samples, changes)
-  warnings = runs_borne_out(watched_runs(measure, slots), standard, samples).map(run => {
+  runs = watched_runs(measure, slots).filter(run => is_enough(run, samples, standard.rate))
+  warnings = runs.map(run => {
     proof run_spans_no_change(slots, standard, measure, samples, changes, run)
     proof stays_on_one_side(samples, first_sample(measure, run), run.end, changes)
     warning_about(run, standard, measure, samples)
@@ -103,15 +96,17 @@ pub fn Panel.new(
   prove every span: Run {
     if is_as_named(slots, span)
         and needs_warning(measure, span.pattern)
-        and is_enough(span, standard, samples) {
+        and is_enough_spec(span, samples, standard.rate) {
       any warning in warnings { warning.run.covers(span) }
     }
   } by {
     patterns.no_pattern_is_missed(slots, span)
     prove every run: Run {
-      if is_whole_run(slots, run) and run.covers(span) { is_enough(run, standard, samples) }
+      if is_whole_run(slots, run) and run.covers(span) {
+        is_enough_spec(run, samples, standard.rate)
+      }
     } by {
-      a_longer_run_is_enough(span, run, standard, samples)
+      expected.a_longer_run_is_enough(span, run, samples, standard.rate)
     }
   }
 
@@ -224,23 +219,6 @@ fn watched_runs(measure: Measure, slots: [Slot]) -> List<Run> {
   }
 
   runs
-}
-
-fn runs_borne_out(runs: [Run], standard: Standard, samples: [Sample]) -> List<Run> {
-  claim every run in result { runs.has(run) and is_enough(run, standard, samples) }
-  claim every run in runs {
-    if is_enough(run, standard, samples) { result.has(run) }
-  }
-
-  claim if every j in 0..runs.size {
-    every i in 0..j { runs[i].is_apart_from(runs[j]) }
-  } {
-    every j in 0..result.size {
-      every i in 0..j { result[i].is_apart_from(result[j]) }
-    }
-  }
-
-  runs.filter(run => standard.is_borne_out(run.pattern, samples[run.start..run.end]))
 }
 
 // A moving range is made of its own sample and the one before.
@@ -364,20 +342,6 @@ proof fn no_reading_is_hidden(
     }
 
     prove identical(samples[at..at + 1].flat_map(each => each.readings), sample.readings)
-  }
-}
-
-proof fn a_longer_run_is_enough(span: Run, run: Run, standard: Standard, samples: [Sample]) {
-  require is_enough(span, standard, samples),
-    run.covers(span),
-    0 <= run.start,
-    run.end <= samples.size
-
-  claim is_enough(run, standard, samples)
-
-  if span.pattern is :shift_down and standard.rate is some(rate) {
-    (start, end) = (span.start - run.start, span.end - run.start)
-    expected.a_longer_run_expects_more(rate, samples[run.start..run.end], start, end)
   }
 }
 

@@ -4,7 +4,7 @@ import ./baseline { Baseline }
 import ./charts { Chart, Measure }
 import ./expected { Rate, amount_in, count_in, rate_in }
 import ./measures
-import ./patterns { Limits, Pattern }
+import ./patterns { Limits }
 import ./readings { Kind }
 import ./samples { Sample, has_change_before }
 import ./stats { Stats }
@@ -149,12 +149,6 @@ fn Standard.level_limits(self, units: F64) -> Limits {
     :c | :u => never_negative(for_size)
     :np | :p => Limits { ..never_negative(for_size), upper: min(for_size.upper, @per) }
   }
-}
-
-// Whether these samples are enough to show the pattern that their points make. If defects are rare,
-// most samples of a steady line are below the center.
-pub fn Standard.is_borne_out(self, pattern: Pattern, samples: [Sample]) -> Bool uses nothing {
-  if pattern is :shift_down and @rate is some(rate) { rate.expects_enough(samples) } else { true }
 }
 
 fn three_sigma(center: F64, sigma: F64) -> Limits {
