@@ -1,10 +1,9 @@
 // Takes a file's readings through every step: baseline, standard, points and warnings.
 import ./baseline { Baseline, TooFewSamples, samples_during }
 import ./expected { amount_in, count_in, is_enough }
-import ./panels {
-  Panel, has_its_readings, is_on_one_side, is_plot_of, lists_just_outliers, misses_no_pattern,
-}
+import ./panels { Panel, has_its_readings, is_on_one_side, lists_just_outliers, misses_no_pattern }
 import ./patterns { Run, is_whole_run }
+import ./plots { is_plot_of }
 import ./readings { Dataset, Kind, Reading }
 import ./samples { Sample, group }
 import ./standard { Standard, range_count }
