@@ -1,13 +1,14 @@
 // Takes a file's readings through every step: baseline, standard, points and warnings.
 import ./baseline { Baseline, TooFewSamples, samples_during }
 import ./expected { amount_in, count_in, is_enough }
-import ./panels { Panel, has_its_readings, is_on_one_side, lists_just_outliers, misses_no_pattern }
+import ./panels { Panel, misses_no_pattern }
 import ./patterns { Run, is_whole_run }
 import ./plots { is_plot_of }
 import ./readings { Dataset, Kind, Reading }
 import ./samples { Sample, group }
 import ./standard { Standard, range_count }
 import ./times { Period, Time }
+import ./warnings { has_its_readings, is_on_one_side, lists_just_outliers }
 
 pub data Analysis {
   kind: Kind,

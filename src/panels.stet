@@ -1,14 +1,15 @@
 // Plots one measure of every sample against the standard, and raises its warnings.
 import ./charts { Measure }
 import ./expected { is_enough, is_enough_spec }
-import ./patterns { Limits, Pattern, Run, Slot, find_runs, is_as_named, is_whole_run }
-import ./plots { is_plot_of, judges_each_reading, plot }
-import ./readings { Reading }
+import ./patterns { Pattern, Run, Slot, find_runs, is_as_named, is_whole_run }
+import ./plots { is_plot_of, plot }
 import ./samples { Sample, has_change_before, is_timeline }
 import ./standard { Standard }
 import ./times { Time }
-
-pub data Warning { run: Run, readings: List<Reading> }
+import ./warnings {
+  Warning, first_sample_behind, has_its_readings, is_listed, is_on_one_side, lists_just_outliers,
+  warning_about,
+}
 
 pub type Panel {
   pub readonly measure: Measure,
@@ -83,7 +84,7 @@ pub fn Panel.new(
   runs = watched_runs(measure, slots).filter(run => is_enough(run, samples, standard.rate))
   warnings = runs.map(run => {
     proof run_spans_no_change(slots, standard, measure, samples, changes, run)
-    proof stays_on_one_side(samples, first_sample(measure, run), run.end, changes)
+    proof stays_on_one_side(samples, first_sample_behind(measure, run), run.end, changes)
     warning_about(run, standard, measure, samples)
   })
 
@@ -146,86 +147,6 @@ fn watched_runs(measure: Measure, slots: [Slot]) -> List<Run> {
   }
 
   runs
-}
-
-// A moving range is made of its own sample and the one before.
-fn first_sample(measure: Measure, run: Run) -> Int {
-  if measure is :moving_range { run.start - 1 } else { run.start }
-}
-
-fn warning_about(run: Run, standard: Standard, measure: Measure, samples: [Sample]) -> Warning {
-  require 0 <= first_sample(measure, run) < run.end <= samples.size
-
-  claim result.run == run and has_its_readings(result, standard, measure, samples)
-  claim every change: Time {
-    all = samples[first_sample(measure, run)..run.end].flat_map(sample => sample.readings)
-    if is_on_one_side(all, change) { is_on_one_side(result.readings, change) }
-  }
-
-  var readings = samples[first_sample(measure, run)..run.end].flat_map(sample => sample.readings)
-  if judges_each_reading(standard, measure) {
-    limits = standard.limits(:level, 1.0)
-    if run.pattern is :high_outlier { readings.retain(reading => reading.value > limits.upper) }
-    if run.pattern is :low_outlier { readings.retain(reading => reading.value < limits.lower) }
-  }
-
-  Warning { run, readings }
-}
-
-// The warning has the readings behind its run's points, and no others. An outlier among an
-// individuals chart's values has just those that are beyond its limit.
-pub spec fn has_its_readings(
-  warning: Warning,
-  standard: Standard,
-  measure: Measure,
-  samples: [Sample],
-) -> Bool {
-  opaque
-  Run { pattern, start, end } = warning.run
-  first = if measure is :moving_range { start - 1 } else { start }
-  if not (0 <= first < end <= samples.size) { return false }
-  readings = samples[first..end].flat_map(sample => sample.readings)
-  Limits { lower, upper, .. } = standard.limits(:level, 1.0)
-  match (standard.chart, measure, pattern) {
-    (:individuals, :level, :high_outlier) =>
-      identical(warning.readings, readings.filter(reading => reading.value > upper))
-    (:individuals, :level, :low_outlier) =>
-      identical(warning.readings, readings.filter(reading => reading.value < lower))
-    else => identical(warning.readings, readings)
-  }
-}
-
-// Every reading that's beyond a single reading's limit is listed as that outlier, and no other is.
-pub spec fn lists_just_outliers(
-  warnings: [Warning],
-  samples: [Sample],
-  standard: Standard,
-) -> Bool {
-  opaque
-  Limits { lower, upper, .. } = standard.limits(:level, 1.0)
-  (every sample in samples {
-    every reading in sample.readings {
-      (if reading.value > upper { is_listed(reading, :high_outlier, warnings) })
-        and if reading.value < lower { is_listed(reading, :low_outlier, warnings) }
-    }
-  })
-    and every warning in warnings {
-      every reading in warning.readings {
-        (if warning.run.pattern is :high_outlier { reading.value > upper })
-          and if warning.run.pattern is :low_outlier { reading.value < lower }
-      }
-    }
-}
-
-spec fn is_listed(reading: Reading, pattern: Pattern, warnings: [Warning]) -> Bool {
-  any warning in warnings {
-    warning.run.pattern == pattern and any listed in warning.readings { identical(listed, reading) }
-  }
-}
-
-pub spec fn is_on_one_side(readings: [Reading], change: Time) -> Bool {
-  (every reading in readings { reading.time.moment < change.moment })
-    or every reading in readings { reading.time.moment >= change.moment }
 }
 
 // A reading that's beyond a limit makes its sample a whole run, and that run's warning lists it.

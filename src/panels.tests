@@ -1,6 +1,6 @@
 import ./baseline { Baseline }
 import ./helpers { alternating, counted, first_minutes, measured, minute }
-import ./readings { Kind }
+import ./readings { Kind, Reading }
 import ./samples { group }
 
 // Each warning's pattern and lines. The baseline is the first 20 minutes.

@@ -1,9 +1,9 @@
 // Decides what's recent enough for a report with --since to show. Without it, everything is.
 import ./charts { Measure }
-import ./panels { Warning, has_its_readings }
 import ./samples { Sample, is_timeline }
 import ./standard { Standard }
 import ./times { Time }
+import ./warnings { Warning, has_its_readings }
 
 spec fn is_earlier(time: Time, since: Time?) -> Bool {
   since is some(start) and time.moment < start.moment

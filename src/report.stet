@@ -3,7 +3,7 @@ import unicode
 import ./analysis { Analysis }
 import ./charts { Measure }
 import ./drawing
-import ./panels { Panel, Warning }
+import ./panels { Panel }
 import ./patterns { Run }
 import ./readings { Kind, Reading }
 import ./recent
@@ -12,6 +12,7 @@ import ./scale { Scale }
 import ./sections { Section }
 import ./standard { Standard }
 import ./times { Time }
+import ./warnings { Warning }
 
 // A warning's text, and when it began.
 type Entry { began: Moment, text: Text }
