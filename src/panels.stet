@@ -1,7 +1,7 @@
 // Plots one measure of every sample against the standard, and raises its warnings.
 import ./charts { Measure }
 import ./expected { is_enough, is_enough_spec }
-import ./patterns { Pattern, Run, Slot, find_runs, is_as_named, is_whole_run }
+import ./patterns { Run, Slot, is_as_named, is_whole_run }
 import ./plots { is_plot_of, plot }
 import ./samples { Sample, has_change_before, is_timeline }
 import ./standard { Standard }
@@ -10,6 +10,7 @@ import ./warnings {
   Warning, first_sample_behind, has_its_readings, is_listed, is_on_one_side, lists_just_outliers,
   warning_about,
 }
+import ./watching { is_watched, is_watched_spec, watched_runs }
 
 pub type Panel {
   pub readonly measure: Measure,
@@ -18,30 +19,13 @@ pub type Panel {
 }
   // There's no false alarm, and the moving range and S panels raise only outliers.
   claim every warning in @warnings {
-    is_as_named(@slots, warning.run) and needs_warning(@measure, warning.run.pattern)
+    is_as_named(@slots, warning.run) and is_watched_spec(@measure, warning.run.pattern)
   }
 
   // No point is reported twice under one name.
   claim every j in 0..@warnings.size {
     every i in 0..j { @warnings[i].run.is_apart_from(@warnings[j].run) }
   }
-
-// The claims don't go by `is_watched`, or a slip in that table would change them too.
-spec fn needs_warning(measure: Measure, pattern: Pattern) -> Bool {
-  measure is :level or pattern is :high_outlier | :low_outlier
-}
-
-// Wherever the points make a pattern, a warning of that name takes them all in.
-pub spec fn misses_no_pattern(panel: Panel, standard: Standard, samples: [Sample]) -> Bool {
-  opaque
-  every span: Run {
-    if is_as_named(panel.slots, span)
-        and needs_warning(panel.measure, span.pattern)
-        and is_enough_spec(span, samples, standard.rate) {
-      any warning in panel.warnings { warning.run.covers(span) }
-    }
-  }
-}
 
 pub fn Panel.new(
   standard: Standard,
@@ -96,7 +80,7 @@ pub fn Panel.new(
   // A span that makes a pattern is in a whole run, and that run has a warning.
   prove every span: Run {
     if is_as_named(slots, span)
-        and needs_warning(measure, span.pattern)
+        and is_watched_spec(measure, span.pattern)
         and is_enough_spec(span, samples, standard.rate) {
       any warning in warnings { warning.run.covers(span) }
     }
@@ -120,33 +104,16 @@ pub fn Panel.new(
   Panel { measure, slots, warnings }
 }
 
-// A spread is skewed, and neighboring moving ranges share a reading, so ordinary variation would
-// make too many shifts and climbs there.
-table is_watched(measure: Measure, pattern: Pattern) -> Bool {
-  :level | _                             => true
-  _      | :high_outlier or :low_outlier => true
-  _      | _                             => false
-}
-
-fn watched_runs(measure: Measure, slots: [Slot]) -> List<Run> {
-  claim every run in result {
-    is_watched(measure, run.pattern) and is_whole_run(slots, run)
+// Wherever the points make a pattern, a warning of that name takes them all in.
+pub spec fn misses_no_pattern(panel: Panel, standard: Standard, samples: [Sample]) -> Bool {
+  opaque
+  every span: Run {
+    if is_as_named(panel.slots, span)
+        and is_watched_spec(panel.measure, span.pattern)
+        and is_enough_spec(span, samples, standard.rate) {
+      any warning in panel.warnings { warning.run.covers(span) }
+    }
   }
-
-  claim every j in 0..result.size {
-    every i in 0..j { result[i].is_apart_from(result[j]) }
-  }
-
-  claim every run: Run {
-    if is_watched(measure, run.pattern) and is_whole_run(slots, run) { result.has(run) }
-  }
-
-  var runs = List<Run>()
-  for pattern in Pattern.all {
-    if is_watched(measure, pattern) { runs.append(find_runs(slots, pattern)) }
-  }
-
-  runs
 }
 
 // A reading that's beyond a limit makes its sample a whole run, and that run's warning lists it.
