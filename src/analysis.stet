@@ -124,7 +124,7 @@ pub fn Analysis.has_warning_within_baseline(self) -> Bool {
 
 // How many samples wouldn't be a high outlier even if all their units were defective. Such a sample
 // is plotted as `per` out of `per`.
-pub fn Analysis.too_small_count(self) -> Int {
+pub fn Analysis.count_too_small_for_high_outlier(self) -> Int {
   if @standard.chart is not :np | :p { return 0 }
   @samples.count(sample => @standard.per <= @standard.limits(:level, sample.units()).upper)
 }

@@ -55,7 +55,7 @@ pub fn draw(analysis: Analysis, panel: Panel, scale: Scale, since: Time?) -> Tex
   margin = labels[0].size
   annotations = annotate(panel)
   var text = ""
-  for at in recent.first_sample(analysis.samples, since)..panel.slots.size {
+  for at in recent.first_shown_sample(analysis.samples, since)..panel.slots.size {
     slot = panel.slots[at]
     moment = analysis.samples[at].time.moment
     if slot.follows_change { text.add(divider(margin, "process change")) }

@@ -9,7 +9,7 @@ spec fn is_earlier(time: Time, since: Time?) -> Bool {
   since is some(start) and time.moment < start.moment
 }
 
-pub fn has_time(time: Time, since: Time?) -> Bool {
+pub fn shows_time(time: Time, since: Time?) -> Bool {
   claim result == not is_earlier(time, since)
 
   start = since else return true
@@ -17,17 +17,17 @@ pub fn has_time(time: Time, since: Time?) -> Bool {
 }
 
 // The position of the first sample to show, or the count of samples if there's none.
-pub fn first_sample(samples: [Sample], since: Time?) -> Int {
+pub fn first_shown_sample(samples: [Sample], since: Time?) -> Int {
   claim 0 <= result <= samples.size
   claim if is_timeline(samples) {
     every at, sample in samples { (at < result) == is_earlier(sample.time, since) }
   }
 
-  samples.partition_point(sample => not has_time(sample.time, since))
+  samples.partition_point(sample => not shows_time(sample.time, since))
 }
 
 // A run goes by its last point, so that trouble which began earlier and went on isn't hidden.
-pub fn has_warning(warning: Warning, samples: [Sample], since: Time?) -> Bool {
+pub fn shows_warning(warning: Warning, samples: [Sample], since: Time?) -> Bool {
   require 0 <= warning.run.start < warning.run.end <= samples.size
 
   claim if is_timeline(samples) {
@@ -42,5 +42,5 @@ pub fn has_warning(warning: Warning, samples: [Sample], since: Time?) -> Bool {
     }
   }
 
-  has_time(samples[warning.run.end - 1].time, since)
+  shows_time(samples[warning.run.end - 1].time, since)
 }

@@ -23,16 +23,17 @@ pub fn write(sections: [Section], since: Time?) -> Text {
   for section in sections {
     if section.name is some(name) { text.add("== {name} ==\n") }
     match section.outcome {
-      :judged(analysis) if recent.first_sample(analysis.samples, since) == analysis.samples.size =>
-        text.add("No samples to show\n")
+      :judged(analysis)
+        if recent.first_shown_sample(analysis.samples, since) == analysis.samples.size =>
+          text.add("No samples to show\n")
       :judged(analysis) => {
-        changes = section.changes.filter(change => recent.has_time(change, since))
+        changes = section.changes.filter(change => recent.shows_time(change, since))
         text.add(heading(analysis, changes))
         add_panels(edit text, edit entries, analysis, section.name, since)
       }
       :not_judged(samples) => {
-        shown = samples[recent.first_sample(samples, since)..]
-        text.add("Not judged: {tally(shown)}\n")
+        shown = samples[recent.first_shown_sample(samples, since)..]
+        text.add("Not judged: {readings_and_samples(shown)}\n")
         unjudged += shown.size
       }
     }
@@ -70,7 +71,7 @@ fn add_panels(
     )
     text.add(drawing.draw(analysis, panel, scale, since))
     for warning in panel.warnings {
-      if not recent.has_warning(warning, analysis.samples, since) { continue }
+      if not recent.shows_warning(warning, analysis.samples, since) { continue }
       description = describe(analysis, panel, warning, scale)
       began = analysis.samples[warning.run.start].time.moment
       entries.push(Entry { began, text: "{prefix}{name}: {description}" })
@@ -78,14 +79,14 @@ fn add_panels(
   }
 }
 
-fn tally(samples: [Sample]) -> Text {
+fn readings_and_samples(samples: [Sample]) -> Text {
   reading_count = samples.sum(sample => sample.readings.size)
   "{reading_count.with_noun("reading")} in {samples.size.with_noun("sample")}"
 }
 
 fn heading(analysis: Analysis, changes: [Time]) -> Text {
   var text = "{analysis.standard.chart.title}\n"
-  text.add("Baseline: {tally(analysis.baseline.samples)}, ")
+  text.add("Baseline: {readings_and_samples(analysis.baseline.samples)}, ")
   text.add("from {analysis.baseline.first_time()} to {analysis.baseline.last_time()}\n")
   if analysis.has_warning_within_baseline() {
     text.add(
@@ -93,7 +94,7 @@ fn heading(analysis: Analysis, changes: [Time]) -> Text {
     )
   }
 
-  too_small = analysis.too_small_count()
+  too_small = analysis.count_too_small_for_high_outlier()
   if too_small > 0 {
     text.add("Caution: a high outlier is impossible in {too_small.with_noun("sample")}, ")
     text.add("with so few units inspected\n")
