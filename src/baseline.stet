@@ -5,7 +5,10 @@ import ./times { Period, Time }
 
 const min_samples = 20
 
-pub type Baseline { pub readonly samples: List<Sample> }
+pub type Baseline {
+  pub readonly samples: List<Sample>,
+  pub readonly usual_units: F64,  // the median size of its samples
+}
   claim @samples.size >= 20
 
 pub data TooFewSamples { found: Int }
@@ -39,16 +42,12 @@ pub fn Baseline.select(readings: [Reading], period: Period) -> Baseline {
 
   samples = samples_during(readings, period)
   if samples.size < min_samples { fail TooFewSamples { found: samples.size } }
-  Baseline { samples }
+  sizes = samples.map(sample => sample.units()).sorted()
+  Baseline { samples, usual_units: sizes[sizes.size / 2] }
 }
 
 pub fn Baseline.first_time(self) -> read Time { @samples[0].time }
 pub fn Baseline.last_time(self) -> read Time { @samples[@samples.size - 1].time }
-
-// The median size of its samples.
-pub fn Baseline.usual_units(self) -> F64 {
-  @samples.map(sample => sample.units()).sorted()[@samples.size / 2]
-}
 
 // Wherever later readings are put in the file, the baseline stays as it was.
 pub proof fn later_readings_are_ignored(

@@ -4,7 +4,7 @@ import ./analysis { Analysis }
 import ./charts { Measure }
 import ./drawing
 import ./panels { Panel }
-import ./patterns { Run }
+import ./patterns { Limits, Run }
 import ./readings { Kind, Reading }
 import ./recent
 import ./samples { Sample }
@@ -14,69 +14,37 @@ import ./standard { Standard }
 import ./times { Time }
 import ./warnings { Warning }
 
-// A warning's text, and when it began.
-type Entry { began: Moment, text: Text }
-
 pub fn write(sections: [Section], since: Time?) -> Text {
-  var text = "", entries = List<Entry>(), unjudged = 0
+  var text = ""
   if since is some(start) { text.add("Since {start}\n\n") }
-  for section in sections {
-    if section.name is some(name) { text.add("== {name} ==\n") }
-    match section.outcome {
-      :judged(analysis)
-        if recent.first_shown_sample(analysis.samples, since) == analysis.samples.size =>
-          text.add("No samples to show\n")
-      :judged(analysis) => {
-        changes = section.changes.filter(change => recent.shows_time(change, since))
-        text.add(heading(analysis, changes))
-        add_panels(edit text, edit entries, analysis, section.name, since)
-      }
-      :not_judged(samples) => {
-        shown = samples[recent.first_shown_sample(samples, since)..]
-        text.add("Not judged: {readings_and_samples(shown)}\n")
-        unjudged += shown.size
-      }
-    }
-
-    text.add("\n")
-  }
-
+  for section in sections { add_section(edit text, section, since) }
   text.add("{drawing.legend}\n\n")
-  text.add(if entries.is_empty() { "No warnings" } else { entries.size.with_noun("warning") })
-  if unjudged > 0 { text.add(" ({unjudged.with_noun("sample")} not judged)") }
-  text.add("\n")
 
-  entries.sort_by(entry => entry.began)
+  entries = warning_entries(sections, since)
+  text.add(count_line(entries.size, unjudged_count(sections, since)))
   for at, entry in entries { text.add("\n{at + 1}. {entry.text}") }
   text
 }
 
-fn add_panels(
-  edit text: Text,
-  edit entries: List<Entry>,
-  analysis: Analysis,
-  product: Text?,
-  since: Time?,
-) {
-  prefix = product.map(name => "{name}: ") else ""
-  units = analysis.baseline.usual_units()
-  for panel in analysis.panels {
-    name = measure_name(analysis.standard, panel.measure)
-    limits = analysis.standard.limits(panel.measure, units)
-    scale = Scale(limits)
-    text.add("\n{name}: center {scale.number(limits.center)}, ")
-    text.add("limits {scale.number(limits.lower)} to {scale.number(limits.upper)}")
-    text.add(
-      if analysis.standard.chart is :individuals { "\n" } else { " for a sample of {units}\n" }
-    )
-    text.add(drawing.draw(analysis, panel, scale, since))
-    for warning in panel.warnings {
-      if not recent.shows_warning(warning, analysis.samples, since) { continue }
-      description = describe(analysis, panel, warning, scale)
-      began = analysis.samples[warning.run.start].time.moment
-      entries.push(Entry { began, text: "{prefix}{name}: {description}" })
+fn add_section(edit text: Text, section: Section, since: Time?) {
+  if section.name is some(name) { text.add("== {name} ==\n") }
+  match section.outcome {
+    :judged(analysis) if shown_samples(analysis.samples, since).is_empty() =>
+      text.add("No samples to show\n")
+    :judged(analysis) => {
+      changes = section.changes.filter(change => recent.shows_time(change, since))
+      text.add(heading(analysis, changes))
+      for panel in analysis.panels { add_panel(edit text, analysis, panel, since) }
     }
+    :not_judged(samples) =>
+      text.add("Not judged: {readings_and_samples(shown_samples(samples, since))}\n")
   }
+
+  text.add("\n")
+}
+
+fn shown_samples(samples: [Sample], since: Time?) -> [Sample] {
+  samples[recent.first_shown_sample(samples, since)..]
 }
 
 fn readings_and_samples(samples: [Sample]) -> Text {
@@ -109,6 +77,25 @@ fn heading(analysis: Analysis, changes: [Time]) -> Text {
   text
 }
 
+fn add_panel(edit text: Text, analysis: Analysis, panel: Panel, since: Time?) {
+  name = measure_name(analysis.standard, panel.measure)
+  limits = usual_limits(analysis, panel.measure)
+  scale = Scale(limits)
+  text.add("\n{name}: center {scale.number(limits.center)}, ")
+  text.add("limits {scale.number(limits.lower)} to {scale.number(limits.upper)}")
+  if analysis.standard.chart is not :individuals {
+    text.add(" for a sample of {analysis.baseline.usual_units}")
+  }
+
+  text.add("\n")
+  text.add(drawing.draw(analysis, panel, scale, since))
+}
+
+// A panel's heading, its scale and its warnings' decimal places all go by these.
+fn usual_limits(analysis: Analysis, measure: Measure) -> Limits {
+  analysis.standard.limits(measure, analysis.baseline.usual_units)
+}
+
 fn measure_name(standard: Standard, measure: Measure) -> Text {
   match measure {
     :level if standard.chart is :u => "Defects per unit"
@@ -117,6 +104,46 @@ fn measure_name(standard: Standard, measure: Measure) -> Text {
     :moving_range => "Moving range"
     :deviation => "Group deviation"
   }
+}
+
+fn count_line(warning_count: Int, unjudged: Int) -> Text {
+  count = if warning_count == 0 { "No warnings" } else { warning_count.with_noun("warning") }
+  if unjudged == 0 { "{count}\n" } else { "{count} ({unjudged.with_noun("sample")} not judged)\n" }
+}
+
+fn unjudged_count(sections: [Section], since: Time?) -> Int {
+  sections.sum(section => match section.outcome {
+    :not_judged(samples) => shown_samples(samples, since).size
+    :judged(_) => 0
+  })
+}
+
+// A warning's text, and when it began.
+type Entry { began: Moment, text: Text }
+
+// Every section's warnings, in the order in which they began. Ties keep the order of their panels.
+fn warning_entries(sections: [Section], since: Time?) -> List<Entry> {
+  var entries = List<Entry>()
+  for section in sections {
+    :judged(analysis) = section.outcome else continue
+    for panel in analysis.panels {
+      entries.append(panel_entries(section.name, analysis, panel, since))
+    }
+  }
+
+  entries.sort_by(entry => entry.began)
+  entries
+}
+
+fn panel_entries(product: Text?, analysis: Analysis, panel: Panel, since: Time?) -> List<Entry> {
+  prefix = product.map(name => "{name}: ") else ""
+  name = measure_name(analysis.standard, panel.measure)
+  scale = Scale(usual_limits(analysis, panel.measure))
+  panel.warnings.filter_map(warning => {
+    if not recent.shows_warning(warning, analysis.samples, since) { return none }
+    began = analysis.samples[warning.run.start].time.moment
+    some(Entry { began, text: "{prefix}{name}: {describe(analysis, panel, warning, scale)}" })
+  })
 }
 
 fn describe(analysis: Analysis, panel: Panel, warning: Warning, scale: Scale) -> Text {

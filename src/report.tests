@@ -10,7 +10,7 @@ fn check_evidence(dataset: Dataset) {
     report_of(analysis).lines().filter(line => line.contains(" limit of ")).map(x => "{x}")
   var outliers = List<(Int, F64, F64, F64)>()
   for panel in analysis.panels {
-    usual = analysis.standard.limits(panel.measure, analysis.baseline.usual_units())
+    usual = analysis.standard.limits(panel.measure, analysis.baseline.usual_units)
     for warning in panel.warnings {
       point = panel.slots[warning.run.start].point else panic("a run has no empty slot")
       limit = match warning.run.pattern {
