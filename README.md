@@ -1,72 +1,84 @@
 # spc: process control charts
 
-Give it timed measurements or defect counts, and a period when things ran well. It chooses a control
-chart, sets limits from that period, draws the chart in text, and lists each warning with its
-pattern, where it began and the readings that triggered it. It's written in Stet, and Python's
-`statistics` module supplies the means and deviations.
+On a filling line, ordinary variation is easy to mistake for trouble. This command helps a supervisor
+tell them apart. It reads timed measurements or defect counts from a CSV file, draws a control chart in
+text, and lists each warning with its pattern, where it began and the readings that triggered it.
 
-## Running it
-Building needs Python 3.11 or later and a C compiler. Keep the folder main.foreign beside the program.
+You tell it a period when things ran well, which is the *baseline*. From the baseline it works out a
+center, which is the usual level, and a *control limit* on each side of that. The limits are three
+standard deviations (three sigma) from the center, so ordinary variation seldom takes a point past them.
+Readings after the baseline never move them.
+
+## A first chart
+The program is written in Stet, and Python's `statistics` module supplies its means and deviations.
+Building it needs Stet, Python 3.11 or later and a C compiler. This writes the program to tmp/main, beside
+a folder named main.foreign that has to stay with it:
 
     stet build
+
+The file [examples/fill-weights.csv](examples/fill-weights.csv) has a pack's weight for every quarter of
+an hour. It begins like this:
+
+    time,value
+    2027-01-04 06:00,500.2
+    2027-01-04 06:15,499.6
+    2027-01-04 06:30,500.5
+
+The line ran well from 06:00 to 10:45, and was adjusted at 14:10. This command charts it:
+
     tmp/main examples/fill-weights.csv \
       --baseline 2027-01-04T06:00..2027-01-04T10:45 --change 2027-01-04T14:10
 
-Time runs down the page. These are parts of [the whole output](examples/fill-weights.txt):
+These are parts of [the whole output](examples/fill-weights.txt). Time runs down the page, `|` is the
+center, and each `:` is a limit. An ordinary point is an `o`, and one with a warning gets a capital letter.
 
+    Value: center 500.01, limits 498.46 to 501.56
+    ...
     2027-01-04 11:15  499.30         :      o    |           :
     2027-01-04 11:30  497.90     X   :           |           :         low outlier
     2027-01-04 11:45  499.20         :     o     |           :
     2027-01-04 12:00  500.60         :           |    S      :         sustained shift up begins
     2027-01-04 12:15  500.90         :           |      S    :
-
+    ...
     1. Value: low outlier, began at 2027-01-04 11:30
       497.90 is below the lower limit of 498.46
       line 24  2027-01-04 11:30  497.9
 
-- The file is CSV, or `-` for standard input. Rows that share a time are one *sample*.
-- A quoted cell that spans lines is refused if its text begins, after any spaces, with a comma or a line
-  break. That's what two ditto marks (`"`) look like to CSV, which would join their rows and lose a
-  reading. It goes for every column and the header, and the message gives the row's first line. Other
-  quoted cells may span lines, so other stray quotes can still join rows, as `"ok` does with a later `6"`.
-- `--baseline FROM..TO` includes both ends, and needs at least 20 samples. An individuals chart also
-  needs 10 moving ranges there, and has none across a process change.
-- `--change TIME` declares a process change, and may be repeated. It ends runs and sets no new limits. To
-  judge the new process by its own limits, give it a name and a baseline.
-- Both may have a name in front, to chart [several products](#several-products).
-- `--since TIME` shows just what has happened [since a handover](#since-a-handover).
-- The exit code is 0 for a chart, with or without warnings, 1 for data that's refused, 2 for a wrong
-  option or a file that can't be read, and 3 if the chart couldn't be written. If a pipe's reader
-  stops early, as `head` does, it's 141.
+## Charting your own data
+Name a CSV file, or `-` for standard input. Each row is a *reading*, and the rows that share a time are
+one *sample*, which becomes one point on the chart.
 
-| Columns | The baseline's samples | Chart |
-|-|-|-|
-| `time,value` | mostly single readings | Individuals and moving range |
-| `time,value` | at least half are groups | X-bar and S |
-| `time,defective,inspected` | one size, or varying | np, or p |
-| `time,defects`, and optionally `inspected` | one size, or varying | c, or u |
+- `--baseline FROM..TO` is required. It includes both of its ends, and needs at least 20 samples.
+- `--change TIME` declares a process change, such as an adjustment, and may be repeated. No run of points
+  continues across it, and it sets no new limits. To judge the new process by its own limits, give it a
+  name and a baseline, as you would for [several products](#several-products).
+- `--since TIME` shows just what has happened [since a handover](#since-a-handover).
+
+The file's columns and the baseline's samples decide which chart you get.
+
+| Columns | What they hold | The baseline's samples | Chart |
+|-|-|-|-|
+| `time,value` | Measurements | Mostly single readings | Individuals and moving range |
+| `time,value` | Measurements | At least half are groups | X-bar and S |
+| `time,defective,inspected` | Units that failed | Of one size, or varying | np, or p |
+| `time,defects`, and optionally `inspected` | Flaws, of which a unit may have many | Of one size, or varying | c, or u |
+
+A chart of measurements has two *panels*. The first plots each sample's value or mean. The second plots
+the spread, which is either the *moving range* (the step from the sample before) or S (the standard
+deviation within a group). A single reading has no point on the S panel.
+
+These are the warnings. The second panel raises only outliers, and a run that outlasts its minimum is
+still one warning, which lists all of its readings.
 
 | Warning | Pattern |
 |-|-|
-| High or low outlier | A point beyond a three-sigma limit. On an individuals chart, any reading beyond one |
-| Sustained shift up or down | 9 or more points in a row on one side of the center. For counts, a shift down also needs 15 expected |
-| Steady climb or fall | 6 or more points in a row that keep rising, or keep falling |
+| High or low outlier | A point is beyond a limit. On an individuals chart, any reading beyond one counts. |
+| Sustained shift up or down | 9 or more points in a row are on one side of the center. For counts, a shift down also needs [15 expected](#rare-defects). |
+| Steady climb or fall | 6 or more points in a row keep rising, or keep falling. |
 
-If defects are rare, most samples of a steady line are below the center. So on np, p, c and u charts,
-a run is a shift down only if its samples together were expected to hold at least 15 defects, or
-defective units. That's the baseline's total count, divided by its total amount inspected, times the
-run's. The price is that at 0.3 defects a sample, an improvement takes 50 samples to show. A shift up
-needs just its 9 points, since it's the costly one to miss.
-
-On an np or p chart, a sample can be so small that it wouldn't be a high outlier even if all its units
-were defective. The heading counts such samples, including the baseline's:
-
-    Caution: a high outlier is impossible in 111 samples, with so few units inspected
-
-If a file of defects has no `inspected` column, each row is one unit. So a column such as
-`units inspected` is ignored, and three rows at one time are three units. Each heading says so:
-
-    Each row counts as one unit, since no column is named inspected
+The exit code is 0 for a chart, with or without warnings. It's 1 for data that's refused, 2 for a wrong
+option or a file that can't be read, and 3 if the chart couldn't be written. If a pipe's reader stops
+early, as `head` does, it's 141.
 
 ## Several products
 Name the baselines, and one run charts each product by its own limits. Here the line changes over from
@@ -157,87 +169,87 @@ These are parts of [the whole output](examples/handover.txt):
 - Samples that aren't judged are counted from that time on, even if that makes 0.
 - A product that has a period but no samples from then on gets the line `No samples to show` in place of
   its heading and chart, and so does a run without names. The exit code is still 0.
-- A malformed or repeated `--since` exits with 2. Its time must have a UTC offset if the other times do,
-  and none if they don't, or the exit code is 1.
+- A malformed or repeated `--since` exits with 2.
 
-## What's proved
+## Less common cases
+[NOTES.md](NOTES.md) has the finer rules that this page leaves out.
+
+### Rare defects
+If defects are rare, most samples of a steady line are below the center. So on np, p, c and u charts,
+a run is a shift down only if its samples together were expected to hold at least 15 defects, or
+defective units. That's the baseline's total count, divided by its total amount inspected, times the
+run's. The price is that at 0.3 defects a sample, an improvement takes 50 samples to show. A shift up
+needs just its 9 points, since it's the costly one to miss.
+
+### Very small samples
+On an np or p chart, a sample can be so small that it wouldn't be a high outlier even if all its units
+were defective. The heading counts such samples, including the baseline's:
+
+    Caution: a high outlier is impossible in 111 samples, with so few units inspected
+
+### Defects with no amount inspected
+If a file of defects has no `inspected` column, each row is one unit. So a column such as
+`units inspected` is ignored, and three rows at one time are three units. Each heading says so:
+
+    Each row counts as one unit, since no column is named inspected
+
+### Changes within a baseline
+There's no moving range across a process change, on the chart or in its limits. An individuals chart is
+refused if that leaves its baseline fewer than 10 moving ranges.
+
+### UTC offsets
+Either every time has a UTC offset, in the file and in all of the options, or none does. A mixture is
+refused with exit code 1, or with 2 if it's between the two ends of one baseline.
+
+### Ditto marks
+To CSV, two ditto marks (`"`) look like one quoted cell, which would join their rows and lose a reading.
+So a quoted cell that spans lines is refused if its text begins, after any spaces, with a comma or a line
+break. That goes for every column and the header, and the message gives the row's first line. Other
+quoted cells may span lines, so other stray quotes can still join rows, as `"ok` does with a later `6"`.
+
+## What's proved and what's only tested
 The proofs cover which readings go where, and which points raise a warning. They don't rule out a crash,
-and they all rely on three jobs that are [only tested](#whats-only-tested):
-- **Reading:** that each row of the file becomes the right reading, and that each option is understood.
-- **The numbers:** the choice of chart, each sample's size and plotted value, and the limits' formulas.
-- **The report:** that its text shows what was found.
+and they all rely on three jobs that are only tested: reading the input, working out the numbers and
+printing the report. `stet prove` checks the proofs, and `stet test --scripts` runs the tests.
 
-Of products, where a run without names counts as one:
-- Every reading goes, unchanged, to the one product that's in force at its time. Each product has one
-  section, in the command line's order.
-- A product is judged on just its own readings, with its baseline period and all of the process changes.
-  So no other product's reading goes into its chart, limits or warnings. A `none` keeps all of its
-  samples, as not judged.
+### Proved
+- **Each reading goes to the right product.** It goes unchanged to the one that's in force at its time.
+  A product is judged on just its own readings, with its period and all of the changes, and a `none`
+  keeps them all as not judged. A run without names counts as one product.
+- **Later readings don't reach the limits.** The center and the deviation are worked out once, from just
+  the baseline's readings. A point's limits come from those and the size of its sample.
+- **No sample is left off a chart.** Each panel has a point for every sample, unless there's no moving
+  range or deviation to plot.
+- **No warning is false, missed or repeated.** The warnings are exactly the whole runs in the table of
+  warnings, with the 15 expected worked out without rounding. None spans a process change.
+- **A warning holds just the readings that triggered it.** Those are its samples' readings, and for a
+  moving range, the previous sample's too. On an individuals chart's Value panel, the outliers hold every
+  reading that's beyond a limit, and no other.
+- **`--since` doesn't change how a file is judged,** and any refusal still stands. Its rule picks exactly
+  the samples from its time on, and the warnings that reach one of them.
+- **Mixed UTC offsets and short baselines are refused.** A baseline is short if it has fewer than 20
+  samples, or on an individuals chart, fewer than 10 moving ranges.
+- **What's refused gets its exit code, and no report.** The check of baselines and changes refuses
+  exactly a missing baseline and the faults listed under [Several products](#several-products), with 2.
+  Once the options are accepted, 0 means that the report was printed, and the code is 1 exactly when the
+  file's contents, the UTC offsets or a baseline are refused.
 
-Of each product's chart:
-- The center and the deviation behind the limits are worked out once, by a step that's given the baseline
-  period's readings and no others. Later readings, anywhere in the file, don't change what it's given.
-- Every point's limits come from that step's result and the size of the point's sample.
-- Grouping readings into samples loses none. The chart has all its panels, and each has a point for every
-  sample, except that there's no deviation of a single reading, and no moving range at the start or
-  across a change.
+### Checked on every call
+Python has to give one answer for each group, and to leave out a deviation for just the single readings.
+Nothing is proved about Python, not even that it gives the same answer for the same readings.
 
-Of warnings:
-- Each warning is a whole run of the pattern that it names, as the table of warnings has it. Wherever
-  points make a pattern with no process change among them, a warning takes them all in. No point of a
-  panel is reported twice for one pattern. The moving range and S panels raise outliers only.
-- A warning holds all the readings of its run's samples, and no others, with two exceptions. One about a
-  moving range also holds those of the sample before. An outlier on an individuals chart's Value panel
-  holds just those that are beyond its limit.
-- On an individuals chart, every reading beyond a limit is in such an outlier, and no other reading is.
-- No warning holds readings from both sides of a declared process change.
-- A whole run of 9 or more counts below the center is a shift exactly when at least 15 were expected in
-  it, with no rounding.
-
-Of `--since`:
-- Each product is judged on the same readings, period and changes as without it, and any refusal still
-  refuses the file.
-- Its rule picks exactly the samples from its time on, and the warnings whose runs reach one of them.
-  That takes in every warning that holds a reading from then on. Without `--since`, it picks everything.
-  That the report follows this rule is only tested.
-
-Of refusals and exit codes:
-- The check of baselines and changes refuses them exactly when there's no baseline, or they have a fault
-  that's listed under [Several products](#several-products). The exit code is then 2. Which names are
-  well formed is only tested.
-- Times with and without a UTC offset are refused if they're mixed, across all products and `--since`.
-  For the end of a baseline period, that's only tested.
-- Otherwise, a baseline with fewer than 20 samples is refused. An individuals chart is refused for its
-  moving ranges exactly when changes leave its baseline fewer than 10. That the only other baselines
-  refused are those with no variation is only tested.
-- Once the options are accepted, the command exits with 0 only if it has printed the report. It exits
-  with 1 exactly when the file's contents, the UTC offsets or a baseline are refused, and then it prints
-  no report. That a good file with good options does get its report is only tested.
-
-## What's checked on every call
-Python gives one answer for each group, and leaves out a deviation for just the single readings.
-Nothing is proved about Python, including that it gives the same answer for the same readings.
-
-## What's only tested
-- **The numbers:** Python's means and deviations, a sample's size, the plotted values, the choice of
-  chart and the limits' formulas, the last against published factors. On generated files for all six
-  charts, every panel's points, limits and warnings are compared with a plain model's
-  (src/model.tests), with rare defects too. Another test checks that later readings leave the limits as
-  they were.
-- **All that's drawn and printed.** Each chart has an example of its whole output. On generated files,
-  the readings listed under each warning, where it began, its marks and the caution are compared with
-  the model's. Other tests check that an outlier's printed value is past its printed limit, however
-  close they are, and that the caution depends on the baseline's readings alone.
-- **The report of several products:** its sections, the order of its warnings and the count of samples
-  not judged. On generated lines of up to three products, it's compared with one that's put together
-  from a separate run on each product's readings.
-- **The report with `--since`:** on those generated lines, it's compared with the full report, from which
-  the earlier rows, dividers, changes and warnings are struck out.
-- **The caution about small samples:** on generated np and p charts, its count is compared with what
-  happens when each sample is charted again with every unit defective.
-- **The line about units:** on generated lines, a report without `inspected` is compared with the one for
-  amounts of 1.
-- **Reading** the file, the times and the options. Files with generated notes, ditto marks among them,
-  have to give every reading or be refused.
-- **Speed:** 60,000 readings under 3,000 names take about 2 seconds. The time grows with the readings
-  times the names or changes.
+### Only tested
+- **Reading the input.** It's only tested that each row becomes the right reading, that times and options
+  are understood, and which names are well formed. So is the refusal of a mixed UTC offset at the end of
+  a baseline period. Generated files with ditto marks have to give every reading or be refused.
+- **Working out the numbers.** The choice of chart, each sample's size and plotted value, Python's means
+  and deviations, and the limits' formulas are only tested. The formulas are compared with published
+  factors, and generated files for all six charts with a slow, plain model (src/model.tests).
+- **Printing the report.** It's only tested that the text shows what was found, and that it follows the
+  rule of `--since`. That includes the drawing, both cautions, the line about units, the products'
+  sections, the order of the warnings and the count of samples not judged. The tests in src/end_to_end
+  have each chart's whole output, and compare generated reports with models.
+- **Accepting good data.** It's only tested that a good file with good options gets its report, and that
+  a baseline which isn't short is refused only if it has no variation.
+- **Speed.** It takes about 2 seconds to chart 60,000 readings under 3,000 names. The time grows with the
+  readings times the names or changes.
