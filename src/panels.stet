@@ -74,8 +74,9 @@ pub fn Panel.new(
     warning_about(run, standard, measure, samples)
   })
 
-  // A warning is about a whole run, and a whole run is what its name says.
+  // There's no false alarm.
   prove every warning in warnings { is_as_named(slots, warning.run) } by {
+    // A warning is about a whole run, and a whole run is what its name says.
     patterns.a_run_is_what_its_name_says(slots, warning.run)
   }
 
